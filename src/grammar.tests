@@ -1,0 +1,72 @@
+test "reads settings, rules and every word of an outcome" {
+  source = """
+    # A comment, and then a blank line.
+
+    title The  Old Oak
+    spin left 7
+    wobble 0
+    leap -> leap 80%, veer 60% left 30 mirror,veer 55% drift 20% spin right 9 right 25  # three
+    veer->sinks
+    """
+  leap = Rule {
+    outcomes: [
+      Outcome { rule: 0, keeps: 80 },
+      Outcome { rule: 1, keeps: 60, veer: -30, mirrors: true },
+      Outcome { rule: 1, keeps: 55, veer: 25, spin: 9, drift: 20 },
+    ],
+  }
+
+  expect parse(source)
+    == Grammar { title: "The Old Oak", spin: -7, wobble: 0, rules: [leap, Rule { outcomes: [] }] }
+}
+
+test "a stone spins and wobbles a little unless the rules say otherwise" {
+  expect parse("a -> sinks")
+    == Grammar { title: none, spin: 3, wobble: 4, rules: [Rule { outcomes: [] }] }
+}
+
+expect parse("\u{feff}a -> a 50%\r\n") == parse("a -> a 50%")
+
+fn refusal(source: Str) -> (Int, Problem, Text) {
+  _ = parse(source) catch e { return (e.line, e.problem, e.word) }
+  panic("the rules were accepted")
+}
+
+test "a hop can't keep all of its energy, or gain any" {
+  amount = each("100%", "120%", "0%", "-5%", "80", "0.8", "99999999999999999999999%")
+  expect refusal("\na -> a {amount}") == (2, :bad_share, amount)
+}
+
+test "each mistake is reported with its line and word" {
+  expect refusal("# nothing") == (1, :no_rules, "")
+  expect refusal("a -> sinks\nhello there") == (2, :unknown_line, "hello")
+  expect refusal("long leap -> sinks") == (1, :bad_name, "")
+  expect refusal("-> sinks") == (1, :bad_name, "")
+  expect refusal("a -> sinks\n\na -> a 5%") == (3, :repeated, "a")
+  expect refusal("wobble 1\nwobble 2") == (2, :repeated, "wobble")
+  expect refusal("a -> a 5% left 1 right 2") == (1, :repeated, "right")
+  expect refusal("a ->") == (1, :empty_outcome, "")
+  expect refusal("a -> a 5%,") == (1, :empty_outcome, "")
+  expect refusal("a -> b 5%") == (1, :unknown_skip, "b")
+  expect refusal("a -> a") == (1, :bad_share, "a")
+  expect refusal("a -> a 5% left") == (1, :bad_turn, "left")
+  expect refusal("a -> a 5% left 181") == (1, :bad_turn, "181")
+  expect refusal("a -> a 5% spin up 4") == (1, :bad_turn, "up")
+  expect refusal("spin 4") == (1, :bad_turn, "")
+  expect refusal("a -> a 5% drift 101%") == (1, :bad_drift, "101%")
+  expect refusal("wobble 91") == (1, :bad_wobble, "")
+  expect refusal("a -> a 5% a 6%") == (1, :unknown_word, "a")
+}
+
+test "damaged rules are refused, or name only rules that exist" (position: u16, new_byte: u8?) {
+  var source =
+    copy "title T\nspin left 2\nwobble 3\na -> b 9% left 4 drift 5%, a 8%\nb -> sinks".bytes
+  index = Int(position) % source.size
+  if new_byte is some(byte) { source[index] = byte } else { source.truncate(index) }
+  grammar = parse(source.utf8_lossy()) catch mistake {
+    expect 1 <= mistake.line <= 6
+    return
+  }
+
+  expect grammar.rules.all(rule => rule.outcomes.all(outcome => outcome.rule < grammar.rules.size))
+}
