@@ -1,0 +1,84 @@
+import ./samples { AnyGrammar, SmallLimit }
+
+// Grows rules with no wobble, and with no spin unless an outcome has one.
+fn steady(rules: Str, limit: HopLimit = 1000) -> List<Hop> {
+  grow(grammar.parse("spin left 0\nwobble 0\n{rules}"), 1, limit)
+}
+
+// Where the hops end, in thousandths of the throw.
+fn touches(hops: [Hop]) -> List<(Int, Int)> {
+  hops.map(hop => (whole((F64(hop.end.x) / 1000).round()), whole((F64(hop.end.y) / 1000).round())))
+}
+
+test "a leap becomes a straight hop and two veers" {
+  hops = steady("leap -> hop 80%, hop 50% left 90, hop 40% right 30\nhop -> sinks")
+  expect touches(hops) == [(0, 1000), (0, 1800), (-500, 1000), (200, 1346)]
+  expect hops.map(hop => hop.number) == [1, 2, 2, 2]
+}
+
+test "spin curls a hop, and its children too" {
+  hops = steady("a -> b 50% spin right 60\nb -> c 50%\nc -> sinks")
+  expect touches(hops) == [(0, 1000), (250, 1433), (500, 1433)]
+}
+
+test "mirror swaps left and right in the rules that follow, and a second one swaps them back" {
+  hops =
+    steady("a -> b 50% left 90 mirror\nb -> c 50% left 90 mirror\nc -> d 50% left 90\nd -> sinks")
+  expect touches(hops) == [(0, 1000), (-500, 1000), (-500, 1250), (-625, 1250)]
+}
+
+test "drift turns a hop back toward the thrower, on either side" {
+  hops = steady("a -> b 50% left 90 drift 100%, b 50% right 90 drift 100%\nb -> sinks")
+  expect touches(hops) == [(0, 1000), (-354, 646), (354, 646)]
+}
+
+test "a stone that turns for home sinks in the shallows" {
+  hops = steady("a -> b 99% right 180\nb -> b 50%")
+  expect touches(hops) == [(0, 1000), (0, 150)]
+}
+
+test "a hop too faint to see sinks" {
+  expect steady("a -> a 10%").map(hop => hop.energy) == [1_000_000, 100_000, 10_000, 1000]
+}
+
+test "the most generous grammar comes to rest, in the fullest tree that fits" {
+  rules = "a -> a 99%, a 99%, a 99%"
+  expect [1, 3, 4, 120, 121].map(limit => steady(rules, limit).size) == [1, 1, 4, 40, 121]
+}
+
+test "a hop is weaker and shorter than its parent" (any: AnyGrammar, seed: Int, limit: SmallLimit) {
+  hops = grow(any.grammar(), seed, limit)
+  expect hops.size <= limit
+  for hop in hops[1..] {
+    parent = hops[hop.parent else panic("only the throw has no parent")]
+    length = F64(hop.end.x - parent.end.x).hypot(F64(hop.end.y - parent.end.y))
+    expect hop.energy < parent.energy and length <= F64(hop.energy + 1)
+  }
+}
+
+test "a touch becomes all of its outcomes, unless it's weaker than every one that skips on" (
+  any: AnyGrammar,
+  seed: Int,
+  limit: SmallLimit,
+) {
+  rules = any.grammar().rules
+  hops = grow(any.grammar(), seed, limit)
+  for at, hop in hops {
+    children = hops.filter(child => child.parent == at).map(child => child.stone.rule)
+    if children == rules[hop.stone.rule].outcomes.map(outcome => outcome.rule) { continue }
+    expect children.is_empty()
+    expect hop.end.y == shallows
+      or hops.filter_map(child => child.parent).all(parent => hops[parent].energy > hop.energy)
+  }
+}
+
+test "allowing more hops moves none" (any: AnyGrammar, seed: Int, limit: SmallLimit) {
+  larger = Set.of(grow(any.grammar(), seed, 2 * limit).map(hop => hop.end))
+  expect grow(any.grammar(), seed, limit).all(hop => larger.has(hop.end))
+}
+
+test "the seed decides the wobble" {
+  rules = grammar.parse("a -> a 70% left 20, a 70% right 20")
+  expect grow(rules, 1, 50) == grow(rules, 1, 50)
+  expect touches(grow(rules, 1, 50)) != touches(grow(rules, 2, 50))
+}
