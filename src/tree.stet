@@ -64,9 +64,7 @@ fn grow_above(grammar: Grammar, seed: Int, least_energy: Int, limit: HopLimit) -
     if parent.energy >= least_energy and parent.end.y > shallows {
       for index, outcome in grammar.rules[parent.stone.rule].outcomes {
         if hops.size >= limit { return none }
-        hops.push(
-          skip(parent, at, outcome, random.stream(parent.stone.luck, index), grammar.wobble)
-        )
+        hops.push(skip(parent, at, outcome, index, grammar.wobble))
       }
     }
 
@@ -92,7 +90,9 @@ fn throw(grammar: Grammar, seed: Int) -> Hop {
   }
 }
 
-fn skip(parent: Hop, parent_at: Size, outcome: Outcome, take rng: random.Rng, wobble: Int) -> Hop {
+// `index` is the outcome's place in its rule.
+fn skip(parent: Hop, parent_at: Size, outcome: Outcome, index: Size, wobble: Int) -> Hop {
+  var rng = random.stream(parent.stone.luck, index)
   energy = energy_after(parent.energy, outcome.keeps, rng.below(wobble + 1))
   side = if parent.stone.is_mirrored { -1 } else { 1 }
   spin = outcome.spin.map(degrees => side * degrees) else parent.stone.spin

@@ -1,0 +1,80 @@
+// Draws the throws that might have been, as threads of light and rings on the water.
+import markup
+import random
+import ./camera { Camera, Flight, Spot, tenths }
+import ./river { River }
+
+const trunk_width = 44.0
+const thread_gap = 1.5
+
+// The marks that `draw` refers to. Rings are flattened, since the water is seen at a slant.
+pub const marks: Html = """
+  <g id="blossom" stroke-width=".6">
+  <ellipse rx="10" ry="5" stroke-opacity=".16"/>
+  <ellipse rx="6.4" ry="3.2" stroke-opacity=".28"/>
+  <ellipse rx="3" ry="1.5" stroke-opacity=".5"/>
+  </g>
+  <ellipse id="touch" rx="10" ry="3" stroke-width=".3" stroke-opacity=".35"/>
+  """
+
+// Returns a drawing for each of the river's hops. That of the hop that lands is empty, since it's
+// no ghost.
+pub fn draw(river: River, camera: Camera) -> List<Html> {
+  ways = river.ways()
+
+  // As in a real tree, a limb's cross-section is the sum of those of its branches.
+  thickest = min(trunk_width, 1.2 * F64(ways[0]).sqrt())
+  widths = ways.map(count => thickest * (F64(count) / F64(ways[0])).sqrt())
+  var widest_child = List<F64?>.filled(river.hops.size, none)
+  for at, hop in river.hops {
+    if hop.parent is some(parent) {
+      widest_child[parent] = max(widest_child[parent] else 0, widths[at])
+    }
+  }
+
+  // The fewer the blossoms, the more room each one has.
+  bloom = (9 / F64(ways[0]).pow(0.29)).clamp(0.6, 2.6)
+  var drawings = List<Html>()
+  for at, hop in river.hops {
+    flight = camera.flight(river, at)
+    var rng = random.new(hop.stone.luck), drawing: Html = ""
+    if at != river.winner {
+      drawing.add(threads(flight, widths[at], widest_child[at] else 0, edit rng))
+      drawing.add(
+        if widest_child[at] is none {
+          blossom(flight.end, bloom * (0.6 + 0.7 * rng.float()))
+        } else {
+          touch(flight.end, 0.3 + widths[at] / 9)
+        }
+      )
+    }
+
+    drawings.push(drawing)
+  }
+
+  drawings
+}
+
+// A hop that many journeys share is a bundle of threads, which reads as bark.
+fn threads(flight: Flight, start_width: F64, end_width: F64, edit rng: random.Rng) -> Html {
+  count = (start_width / thread_gap).to_int_clamped(1, 100)
+  if count == 1 { return "<path d=\"{flight.curve()}\"/>" }
+
+  var bundle: Html = ""
+  for thread in 0..count {
+    across = (F64(thread) + 0.5) / F64(count) - 0.5
+    stray = (rng.float() - 0.5) * 3 / F64(count + 4)
+    curve = flight.curve((across + stray) * start_width, (across - stray) * end_width)
+    bundle.add("<path d=\"{curve}\" stroke-width=\"{tenths(0.8 + 1.4 * rng.float())}\"/>")
+  }
+
+  bundle
+}
+
+fn blossom(at: Spot, size: F64) -> Html {
+  "<use href=\"#blossom\" transform=\"translate({at.text()}) scale({size.round_to(2)})\"/>"
+}
+
+fn touch(at: Spot, size: F64) -> Html {
+  "<use href=\"#touch\" transform=\"translate({at.text()}) scale({size.round_to(2)})\"/>"
+}
