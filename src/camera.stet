@@ -11,6 +11,9 @@ pub const far_shore = 945.0
 
 const side_margin = 80.0
 
+// The water is seen at a slant, so a distance along the bank looks longer than one across it.
+const slant = 1.25
+
 // A place in a frame, measured from its top left corner. It's shown as SVG's path data needs it.
 pub data Spot { x: F64, y: F64 }
 
@@ -37,7 +40,7 @@ pub fn Camera.new(river: River) -> Camera {
   y_scale = (far_shore - near_shore) / F64(river.width)
   room = frame_width - 2 * side_margin
   breadth = F64(right - left)
-  x_scale = if breadth * y_scale > room { room / breadth } else { y_scale }
+  x_scale = if breadth * y_scale * slant > room { room / breadth } else { y_scale * slant }
   thrower = Spot { x: frame_width / 2 - x_scale * F64(left + right) / 2, y: near_shore }
   Camera { thrower, x_scale, y_scale }
 }

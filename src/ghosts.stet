@@ -23,7 +23,7 @@ pub fn draw(river: River, camera: Camera) -> List<Html> {
   ways = river.ways()
 
   // As in a real tree, a limb's cross-section is the sum of those of its branches.
-  thickest = min(trunk_width, 1.2 * F64(ways[0]).sqrt())
+  thickest = min(camera.flight(river, 0).length() / 5, min(trunk_width, 2 * F64(ways[0]).sqrt()))
   widths = ways.map(count => thickest * (F64(count) / F64(ways[0])).sqrt())
   var widest_child = List<F64?>.filled(river.hops.size, none)
   for at, hop in river.hops {

@@ -5,17 +5,22 @@ import system
 import ./film
 import ./grammar
 import ./river { River }
-import ./tree
+import ./starters { Starter }
+import ./tree { HopLimit }
 
 // Films every way that one skipping stone might have gone, as an SVG picture.
 data Options {
-  rules: cli.FileOrDash,       // a file of rules, or - for standard input
-  seed: Int = 1,               // decides the stone's wobble
-  hops: tree.HopLimit = 5000,  // the most hops to grow
-  out: cli.File?,              // where to save the film, instead of printing it
-}
+  rules: cli.FileOrDash?,  // a file of rules, or - for standard input
+  tree: Starter?,          // use a starter's rules
+  seed: Int = 1,           // decides the stone's wobble
+  hops: HopLimit = 3000,   // the most hops to grow
+  print_rules: Bool,       // write the rules, to edit them, instead of the film
+  out: cli.File?,          // save to this file instead of printing
+} where rules is none or tree is none, "give either RULES or --tree, and not both"
 
-Options is cli.Cli { rules as "RULES", seed as "-s --seed", out as "-o --out" }
+Options is cli.Cli {
+  rules as "RULES", tree as "-t --tree", seed as "-s --seed", out as "-o --out"
+}
 
 // The ways that a run can fail. Each one holds the message for the user.
 type Failure = bad_rules(Text) | bad_input(Text) | write_failed(Text)
@@ -35,10 +40,20 @@ fn read_rules(file: cli.FileOrDash, out: cli.File?) -> Text {
   bytes.into_text() else fail Failure.bad_rules("the rules aren't UTF-8 text")
 }
 
+fn chosen_rules(options: Options) -> Text {
+  if options.rules is some(file) { return read_rules(file, options.out) }
+  starters.rules(options.tree else :willow)
+}
+
 fn run(options: Options) {
-  source = read_rules(options.rules, options.out)
+  source = chosen_rules(options)
   rules = grammar.parse(source) catch mistake { fail Failure.bad_rules(mistake.describe()) }
-  output = film.svg(River(rules, options.seed, options.hops))
+  output = if options.print_rules {
+    source
+  } else {
+    film.svg(River(rules, options.seed, options.hops))
+  }
+
   io.save_or_print(options.out?.path(), add => add(output)) catch e {
     fail Failure.write_failed("{e}")
   }

@@ -19,6 +19,14 @@ test "the same rules make the same film, however they come and go" with scenario
   })
 }
 
+test "a starter's printed rules make the starter's film" with scenarios {
+  with_tool(() => {
+    expect run_command("--tree fern --print-rules -o mine") == CommandResult {}
+    expect read_file("mine") == starters.rules(:fern)
+    expect run_command("mine --hops 20") == run_command("--tree fern --hops 20")
+  })
+}
+
 test "a mistake is reported, and costs no file" with scenarios {
   with_tool(() => {
     expect run_command("greedy -o old.svg") == CommandResult {
@@ -39,6 +47,7 @@ test "each other failure has its exit code" with scenarios {
       == CommandResult { exit_code: 1, stderr: "stone: the rules aren't UTF-8 text\n" }
     expect run_command("x")
       == CommandResult { exit_code: 2, stderr: "stone: \"x\": no such file or folder\n" }
+    expect run_command("fork --tree elm").exit_code == 2
     expect run_command("fork --hops 0").exit_code == 2
     expect run_command("fork --hops 3 -o nowhere/new.svg").exit_code == 3
   })
