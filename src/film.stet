@@ -2,6 +2,7 @@
 import markup
 import random
 import ./camera { Camera, frame_height, frame_width }
+import ./crossing
 import ./ghosts
 import ./river { River }
 import ./scenery
@@ -18,7 +19,8 @@ pub fn svg(river: River, seed: Int) -> Text {
     {ghosts.draw(river, camera)}
     </g>
     {scenery.far_bank(landing, edit rng)}
-    {scenery.figure(camera.thrower, :watching)}
+    {crossing.draw(river, camera)}
+    {scenery.figure(camera.thrower, :waving)}
     </svg>
 
     """
