@@ -1,28 +1,88 @@
-// Puts the film together as one SVG picture.
+// Puts the film together, frame by frame.
+//
+// Each hop is drawn once, as part of the growth that's new in one frame. Later frames refer to that
+// same drawing, and so they can't show it anywhere else.
 import markup
 import random
-import ./camera { Camera, frame_height, frame_width }
+import ./camera { Camera }
 import ./crossing
 import ./ghosts
+import ./reel
 import ./river { River }
-import ./scenery
+import ./scenery { Pose }
+import ./stock { Frame }
+
+const title = "Every Way the Stone Went"
 
 pub fn svg(river: River, seed: Int) -> Text {
   camera = Camera(river)
-  landing = camera.spot(river.hops[river.winner].end)
+  cuts = reel.cuts(river)
   var rng = random.new(seed)
-  picture: Html = """
-    <svg xmlns="http://www.w3.org/2000/svg" viewBox="0 0 {frame_width} {frame_height}">
-    <defs>{ghosts.marks}{scenery.paints}{scenery.figure_parts}</defs>
-    {scenery.backdrop(camera.thrower, edit rng)}
-    <g fill="none" stroke="#dfe6ea" stroke-width=".8" stroke-opacity=".4" stroke-linecap="round">
-    {ghosts.draw(river, camera)}
+  shared: Html = """
+    {ghosts.marks}{scenery.paints}{scenery.figure_parts}
+    <g id="backdrop">{scenery.backdrop(camera.thrower, edit rng)}</g>
+    <g id="banks">
+    {scenery.near_bank(edit rng)}
+    {scenery.far_bank(camera.spot(river.hops[river.winner].end), edit rng)}
     </g>
-    {scenery.far_bank(landing, edit rng)}
-    {crossing.draw(river, camera)}
-    {scenery.figure(camera.thrower, :waving)}
-    </svg>
-
+    {growth(river, camera, cuts)}
     """
-  picture.xml()
+
+  var small = List<Frame>()
+  for frame, cut in cuts {
+    small.push(Frame {
+      picture: scene(camera, frame, pose_in(frame), spreading),
+      caption: caption(river, cut),
+    })
+  }
+
+  var ending = scene(camera, cuts.size - 1, :waving, faded)
+  ending.add(crossing.draw(river, camera))
+  skips = river.hops[river.winner].number.with_noun("hop", "hops")
+  stock.print(title, shared, small, Frame { picture: ending, caption: "across in {skips}" }).xml()
+}
+
+// For each small frame after the first, the hops that are new in it.
+fn growth(river: River, camera: Camera, cuts: [Int]) -> List<Html> {
+  drawings = ghosts.draw(river, camera)
+  var layers = List<Html>()
+  for frame in 1..cuts.size {
+    var layer: Html = ""
+    for at, hop in river.hops {
+      if cuts[frame - 1] < hop.number <= cuts[frame] { layer.add(drawings[at]) }
+    }
+
+    layers.push("<g id=\"growth-{frame}\">{layer}</g>\n")
+  }
+
+  layers
+}
+
+// How the ghosts are lit. A small frame needs thicker lines.
+data Light { line_width: F64, brightness: F64 }
+
+const spreading = Light { line_width: 1.5, brightness: 1 }
+const faded = Light { line_width: 0.75, brightness: 0.8 }
+
+// The river, with all the growth up to that of `frame`.
+fn scene(camera: Camera, frame: Int, pose: Pose, light: Light) -> Html {
+  var layers = List<Html>()
+  for layer in 1..=frame { layers.push("<use href=\"#growth-{layer}\"/>") }
+  """
+    <use href="#backdrop"/>
+    <g fill="none" stroke="#dfe6ea" stroke-opacity=".45" stroke-linecap="round" stroke-width="{light.line_width}" opacity="{light.brightness}">{layers}</g>
+    <use href="#banks"/>
+    {scenery.figure(camera.thrower, pose)}
+    """
+}
+
+table pose_in(frame: Int) -> Pose {
+  0    => :winding_up
+  1    => :following_through
+  else => :watching
+}
+
+fn caption(river: River, cut: Int) -> Text {
+  if cut == 0 { return "one stone" }
+  "after {cut.with_noun("hop", "hops")}, {reel.ways_after(river, cut).with_noun("way", "ways")}"
 }

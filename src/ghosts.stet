@@ -9,7 +9,7 @@ const thread_gap = 1.5
 
 // The marks that `draw` refers to. Rings are flattened, since the water is seen at a slant.
 pub const marks: Html = """
-  <g id="blossom" stroke-width=".6">
+  <g id="blossom">
   <ellipse rx="10" ry="5" stroke-opacity=".16"/>
   <ellipse rx="6.4" ry="3.2" stroke-opacity=".28"/>
   <ellipse rx="3" ry="1.5" stroke-opacity=".5"/>

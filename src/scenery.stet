@@ -30,9 +30,6 @@ pub fn backdrop(thrower: Spot, edit rng: random.Rng) -> Html {
     <path d="{ridge(186, 10, edit rng)}" fill="#798084"/>
     <rect y="{near_shore}" width="{frame_width}" height="{frame_height - near_shore}" fill="url(#water)"/>
     {ripples(edit rng)}
-    <rect y="{near_shore - 2}" width="{frame_width}" height="4" fill="#1c1f21"/>
-    <path d="{ridge(near_shore - 14, 3, edit rng)}" fill="#1c1f21"/>
-    <path d="{ridge(near_shore + 5, 4, edit rng)}" fill="#1c1f21"/>
     """
 }
 
@@ -87,6 +84,15 @@ fn ripples(edit rng: random.Rng) -> Html {
   }
 
   "<g fill=\"#dfe6ea\">{glints}</g>"
+}
+
+pub fn near_bank(edit rng: random.Rng) -> Html {
+  """
+    <g fill="#1c1f21">
+    <path d="{ridge(near_shore - 14, 3, edit rng)}"/><path d="{ridge(near_shore + 5, 4, edit rng)}"/>
+    <rect y="{near_shore - 3}" width="{frame_width}" height="4"/>
+    </g>
+    """
 }
 
 // How far down the frame the far bank begins at `x`. It reaches out to the landing, and falls

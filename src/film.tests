@@ -1,0 +1,42 @@
+import ./grammar
+import ./samples { AnyGrammar, SmallLimit }
+
+// The text between each `before` and the next `after`.
+fn each_between(text: Str, before: Str, after: Str) -> List<Str> {
+  text.split_text(before).list()[1..].map(rest => rest.cut_text(after).0)
+}
+
+// The frames that show the river.
+fn scenes(picture: Str) -> List<Str> {
+  each_between(picture, "<g class=\"frame\"", "url(#corners)")
+    .filter(frame => frame.contains("#backdrop"))
+}
+
+test "each frame has all the growth of the one before, unmoved, and only the last has the crossing" {
+  picture = svg(River(grammar.parse("a -> a 70% left 20, a 70% right 20"), 1, 200), 1)
+  frames = scenes(picture)
+  expect frames.map(frame => each_between(frame, "<use href=\"#growth-", "\"/>").join(""))
+    == ["", "1", "12", "123", "1234", "12345", "12345"]
+  expect frames.find_where(frame => frame.contains("#crossing")) == 6
+
+  // Nothing inside a frame is moved until after its growth and banks.
+  for frame in frames {
+    expect each_between(frame, "#backdrop", "#banks")
+      .all(inside => not inside.contains("transform"))
+  }
+}
+
+test "every ghost is drawn once, and never before its parent" (
+  any: AnyGrammar,
+  seed: Int,
+  limit: SmallLimit,
+) {
+  river = River(any.grammar(), seed, limit)
+  picture = svg(river, seed)
+  layers =
+    each_between(picture, "<g id=\"growth-", "</g>").map(layer => layer.cut_text("\">").1 else "")
+
+  // The river lists its hops with parents first.
+  expect layers.join("") == Html.join(ghosts.draw(river, Camera(river))).text()
+  expect not picture.contains("NaN") and not picture.contains("inf")
+}
