@@ -5,6 +5,7 @@
 import markup
 import random
 import ./camera { Camera }
+import ./cards
 import ./crossing
 import ./ghosts
 import ./reel
@@ -14,12 +15,12 @@ import ./stock { Frame }
 
 const title = "Every Way the Stone Went"
 
-pub fn svg(river: River, seed: Int) -> Text {
+pub fn svg(river: River, subtitle: Text?, seed: Int) -> Text {
   camera = Camera(river)
   cuts = reel.cuts(river)
   var rng = random.new(seed)
   shared: Html = """
-    {ghosts.marks}{scenery.paints}{scenery.figure_parts}
+    {ghosts.marks}{scenery.paints}{scenery.figure_parts}{cards.border()}
     <g id="backdrop">{scenery.backdrop(camera.thrower, edit rng)}</g>
     <g id="banks">
     {scenery.near_bank(edit rng)}
@@ -28,13 +29,16 @@ pub fn svg(river: River, seed: Int) -> Text {
     {growth(river, camera, cuts)}
     """
 
-  var small = List<Frame>()
+  var small: List<Frame> = [Frame { picture: cards.opening(subtitle, seed) }]
   for frame, cut in cuts {
+    if frame == cuts.size / 2 { small.push(Frame { picture: cards.branching() }) }
     small.push(Frame {
       picture: scene(camera, frame, pose_in(frame), spreading),
       caption: caption(river, cut),
     })
   }
+
+  small.push(Frame { picture: cards.before_crossing(river.ways()[0] - 1) })
 
   var ending = scene(camera, cuts.size - 1, :waving, faded)
   ending.add(crossing.draw(river, camera))

@@ -13,7 +13,7 @@ fn scenes(picture: Str) -> List<Str> {
 }
 
 test "each frame has all the growth of the one before, unmoved, and only the last has the crossing" {
-  picture = svg(River(grammar.parse("a -> a 70% left 20, a 70% right 20"), 1, 200), 1)
+  picture = svg(River(grammar.parse("a -> a 70% left 20, a 70% right 20"), 1, 200), none, 1)
   frames = scenes(picture)
   expect frames.map(frame => each_between(frame, "<use href=\"#growth-", "\"/>").join(""))
     == ["", "1", "12", "123", "1234", "12345", "12345"]
@@ -32,11 +32,19 @@ test "every ghost is drawn once, and never before its parent" (
   limit: SmallLimit,
 ) {
   river = River(any.grammar(), seed, limit)
-  picture = svg(river, seed)
+  picture = svg(river, none, seed)
   layers =
     each_between(picture, "<g id=\"growth-", "</g>").map(layer => layer.cut_text("\">").1 else "")
 
   // The river lists its hops with parents first.
   expect layers.join("") == Html.join(ghosts.draw(river, Camera(river))).text()
   expect not picture.contains("NaN") and not picture.contains("inf")
+}
+
+test "the cards open the film, interrupt it, and count the ways that sank" {
+  picture = svg(River(grammar.parse("a -> b 70%, b 60%, b 50%\nb -> sinks"), 1, 200), "Oak", 1)
+  frames = each_between(picture, "<g class=\"frame\"", "url(#corners)")
+  expect frames.size == 10 and frames.count(frame => frame.contains("#border")) == 3
+  expect frames[0].contains("or, Oak") and frames[4].contains("At each touch")
+  expect frames[8].contains("2 ways, it sank.")
 }

@@ -51,7 +51,7 @@ fn run(options: Options) {
   output = if options.print_rules {
     source
   } else {
-    film.svg(River(rules, options.seed, options.hops), options.seed)
+    film.svg(River(rules, options.seed, options.hops), rules.title, options.seed)
   }
 
   io.save_or_print(options.out?.path(), add => add(output)) catch e {
