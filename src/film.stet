@@ -42,8 +42,9 @@ pub fn svg(river: River, subtitle: Text?, seed: Int) -> Text {
 
   var ending = scene(camera, cuts.size - 1, :waving, faded)
   ending.add(crossing.draw(river, camera))
-  skips = river.hops[river.winner].number.with_noun("hop", "hops")
-  stock.print(title, shared, small, Frame { picture: ending, caption: "across in {skips}" }).xml()
+  hops = river.hops[river.winner].number.with_noun("hop", "hops")
+  large = Frame { picture: ending, caption: "across in {hops}" }
+  stock.print(title, shared, small, large, edit rng).xml()
 }
 
 // For each small frame after the first, the hops that are new in it.

@@ -1,6 +1,7 @@
 // The film stock: lengths of perforated film, laid one under another, and the frames on them.
 import markup
-import ./camera { frame_height, frame_width }
+import random
+import ./camera { Spot, frame_height, frame_width, tenths }
 
 const page_width = 1500
 const frames_per_length = 3
@@ -18,22 +19,28 @@ const length_gap = 18
 pub data Frame { picture: Html, caption: Text = "" }
 
 // The whole SVG. `shared` has the drawings that the frames refer to.
-pub fn print(title: Str, shared: Html, small: [Frame], large: Frame) -> Html {
+pub fn print(title: Str, shared: Html, small: [Frame], large: Frame, edit rng: random.Rng) -> Html {
   var lengths: Html = "", top = length_gap
   for frames in small.chunks(frames_per_length) {
-    lengths.add(length(frames, small_width, edit top))
+    lengths.add(length(frames, small_width, edit top, edit rng))
   }
 
-  lengths.add(length([large], page_width - 2 * margin, edit top))
+  lengths.add(length([large], page_width - 2 * margin, edit top, edit rng))
   """
     <svg xmlns="http://www.w3.org/2000/svg" width="{page_width}" height="{top}" viewBox="0 0 {page_width} {top}" font-family="Baskerville, Georgia, 'Liberation Serif', serif" text-anchor="middle">
     <title>{title}</title>
     <defs>
     <clipPath id="gate"><rect width="{frame_width}" height="{frame_height}" rx="30"/></clipPath>
     <radialGradient id="corners" r=".72">
-    <stop offset=".5" stop-opacity="0"/><stop offset=".72" stop-opacity=".26"/>
+    <stop offset=".58" stop-opacity="0"/><stop offset=".75" stop-opacity=".24"/>
     <stop offset=".88" stop-opacity=".66"/><stop offset="1" stop-opacity=".95"/>
     </radialGradient>
+    <radialGradient id="middle" r=".72"><stop offset=".6"/><stop offset="1" stop-opacity=".15"/></radialGradient>
+    <filter id="grain" x="0" y="0" width="1" height="1" color-interpolation-filters="sRGB">
+    <feTurbulence type="fractalNoise" baseFrequency=".7" numOctaves="2" seed="{rng.below(1000)}"/>
+    <feColorMatrix values="0 0 0 0 .86 0 0 0 0 .89 0 0 0 0 .91 .3 0 0 0 -.09"/>
+    <feComposite in2="SourceAlpha" operator="in"/>
+    </filter>
     <g id="perforations" fill="#8f9394">{perforations()}</g>
     {shared}
     </defs>
@@ -54,7 +61,7 @@ fn perforations() -> List<Html> {
 }
 
 // Draws one length of film at `top`, and moves that down to where the next one goes.
-fn length(frames: [Frame], width: Int, edit top: Int) -> Html {
+fn length(frames: [Frame], width: Int, edit top: Int, edit rng: random.Rng) -> Html {
   scale = F64(width) / frame_width
   height = (frame_height * scale).to_int() else panic("a frame's size is finite")
   var drawing: Html = """
@@ -68,8 +75,10 @@ fn length(frames: [Frame], width: Int, edit top: Int) -> Html {
     drawing.add("""
       <g class="frame" transform="translate({left} {top + edge}) scale({scale.round_to(5)})" clip-path="url(#gate)">
       {frame.picture}
+      {wear(edit rng)}
       <rect width="{frame_width}" height="{frame_height}" fill="url(#corners)"/>
       </g>
+      <rect x="{left}" y="{top + edge}" width="{width}" height="{height}" rx="{tenths(30 * scale)}" fill="url(#middle)" filter="url(#grain)"/>
       <text x="{left + width / 2}" y="{top + edge + height + 18}" font-size="14" font-style="italic" letter-spacing="1" fill="#a9aeb0">{frame.caption}</text>
 
       """)
@@ -77,4 +86,25 @@ fn length(frames: [Frame], width: Int, edit top: Int) -> Html {
 
   top += height + 2 * edge + length_gap
   drawing
+}
+
+// The scratches and dust that make each frame's own print a little different.
+fn wear(edit rng: random.Rng) -> Html {
+  var marks: Html = ""
+  for _ in 0..rng.between(1, 3) {
+    top = Spot { x: frame_width * rng.float(), y: frame_height * (rng.float() - 0.6) }
+    marks.add("""
+      <path d="M{top}l{rng.between(-5, 5)} {rng.between(600, 1400)}" stroke-opacity=".09"/>
+      """)
+  }
+
+  for _ in 0..14 {
+    speck = Spot { x: frame_width * rng.float(), y: frame_height * rng.float() }
+    bend = Spot { x: 3 * rng.normal(), y: 3 * rng.normal() }
+    marks.add("""
+      <path d="M{speck}q{bend} {bend.moved(2 * rng.normal(), 2 * rng.normal())}" stroke-opacity=".22"/>
+      """)
+  }
+
+  "<g fill=\"none\" stroke=\"#fff\" stroke-width=\"1.5\" stroke-linecap=\"round\">{marks}</g>"
 }
