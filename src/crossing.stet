@@ -1,6 +1,6 @@
 // Draws the one throw that crossed, bright among its ghosts.
 import markup
-import ./camera { Camera, Spot, frame_height, frame_width, tenths }
+import ./camera { Camera, Flight, Spot, frame_height, frame_width, tenths }
 import ./river { River }
 
 pub fn draw(river: River, camera: Camera) -> Html {
@@ -20,7 +20,7 @@ pub fn draw(river: River, camera: Camera) -> Html {
     <use href="#crossing" stroke-width="3.2"/>
     {rings}
     </g>
-    {stone(flights[flights.size - 1].end)}
+    {stone(flights[flights.size - 1])}
     """
 }
 
@@ -35,14 +35,16 @@ fn splash(at: Spot, radius: F64) -> Html {
 }
 
 // The stone slides a little way up the bank from where it lands, and catches the light.
-fn stone(landing: Spot) -> Html {
+fn stone(last: Flight) -> Html {
+  rest = Spot { x: 30 * last.arriving.x, y: 26 }
   """
-    <g id="stone" transform="translate({landing.text()})">
-    <circle cy="16" r="70" fill="url(#haze)"/>
-    <path d="M0 0V14" stroke="#fff" stroke-width="3.2" stroke-linecap="round"/>
-    <ellipse cx="2" cy="23" rx="15" ry="5.5" fill="#15181b" opacity=".7"/>
-    <ellipse cy="19" rx="14" ry="6" fill="#fff"/>
-    <path d="M8 13l1.5-19l1.5 19l21 1.5l-21 1.5l-1.5 19l-1.5-19l-21-1.5z" fill="#fff" opacity=".9"/>
+    <g id="stone" transform="translate({last.end.text()})">
+    <path d="M0,0Q{Spot { x: 0.7 * rest.x, y: 8 }} {rest}" fill="none" stroke="#fff" stroke-width="3" stroke-linecap="round" stroke-dasharray="0 6"/>
+    <g transform="translate({rest.text()}) rotate(-6)">
+    <circle r="70" fill="url(#haze)"/>
+    <ellipse cx="2" cy="4" rx="16" ry="6" fill="#15181b" opacity=".7"/>
+    <ellipse rx="15" ry="6" fill="#fff"/>
+    </g>
     </g>
     """
 }

@@ -22,7 +22,8 @@ pub fn svg(river: River, subtitle: Text?, seed: Int) -> Text {
   shared: Html = """
     {ghosts.marks}{scenery.paints}{scenery.figure_parts}{cards.border()}
     <g id="backdrop">{scenery.backdrop(camera.thrower, edit rng)}</g>
-    <g id="banks">
+    <g id="foreground">
+    {scenery.wavelets(edit rng)}
     {scenery.near_bank(edit rng)}
     {scenery.far_bank(camera.spot(river.hops[river.winner].end), edit rng)}
     </g>
@@ -76,7 +77,7 @@ fn scene(camera: Camera, frame: Int, pose: Pose, light: Light) -> Html {
   """
     <use href="#backdrop"/>
     <g fill="none" stroke="#dfe6ea" stroke-opacity=".45" stroke-linecap="round" stroke-width="{light.line_width}" opacity="{light.brightness}">{layers}</g>
-    <use href="#banks"/>
+    <use href="#foreground"/>
     {scenery.figure(camera.thrower, pose)}
     """
 }

@@ -19,9 +19,9 @@ test "each frame has all the growth of the one before, unmoved, and only the las
     == ["", "1", "12", "123", "1234", "12345", "12345"]
   expect frames.find_where(frame => frame.contains("#crossing")) == 6
 
-  // Nothing inside a frame is moved until after its growth and banks.
+  // Nothing inside a frame is moved until after its growth and foreground.
   for frame in frames {
-    expect each_between(frame, "#backdrop", "#banks")
+    expect each_between(frame, "#backdrop", "#foreground")
       .all(inside => not inside.contains("transform"))
   }
 }

@@ -10,9 +10,9 @@ const thread_gap = 1.5
 // The marks that `draw` refers to. Rings are flattened, since the water is seen at a slant.
 pub const marks: Html = """
   <g id="blossom">
-  <ellipse rx="10" ry="5" stroke-opacity=".16"/>
-  <ellipse rx="6.4" ry="3.2" stroke-opacity=".28"/>
-  <ellipse rx="3" ry="1.5" stroke-opacity=".5"/>
+  <ellipse rx="10" ry="5" stroke-width=".25"/>
+  <ellipse rx="6.4" ry="3.2" stroke-width=".45"/>
+  <ellipse rx="3" ry="1.5" stroke-width=".7"/>
   </g>
   <ellipse id="touch" rx="10" ry="3" stroke-width=".3" stroke-opacity=".35"/>
   """
@@ -32,8 +32,11 @@ pub fn draw(river: River, camera: Camera) -> List<Html> {
     }
   }
 
-  // The fewer the blossoms, the more room each one has.
-  bloom = (9 / F64(ways[0]).pow(0.29)).clamp(0.6, 2.6)
+  var crowds = Map<(Int, Int), Int>()
+  for at, hop in river.hops {
+    if widest_child[at] is none { crowds.increment(patch(camera.spot(hop.end))) }
+  }
+
   var drawings = List<Html>()
   for at, hop in river.hops {
     flight = camera.flight(river, at)
@@ -42,7 +45,7 @@ pub fn draw(river: River, camera: Camera) -> List<Html> {
       drawing.add(threads(flight, widths[at], widest_child[at] else 0, edit rng))
       drawing.add(
         if widest_child[at] is none {
-          blossom(flight.end, bloom * (0.6 + 0.7 * rng.float()))
+          blossom(flight.end, neighbors(crowds, flight.end), edit rng)
         } else {
           touch(flight.end, 0.3 + widths[at] / 9)
         }
@@ -71,8 +74,30 @@ fn threads(flight: Flight, start_width: F64, end_width: F64, edit rng: random.Rn
   bundle
 }
 
-fn blossom(at: Spot, size: F64) -> Html {
-  "<use href=\"#blossom\" transform=\"translate({at.text()}) scale({size.round_to(2)})\"/>"
+// The square of water that a spot is in, for counting how crowded the blossoms are.
+fn patch(spot: Spot) -> (Int, Int) {
+  ((spot.x / 14).to_int_clamped(), (spot.y / 14).to_int_clamped())
+}
+
+// The number of blossoms near one, including itself.
+fn neighbors(crowds: Map<(Int, Int), Int>, spot: Spot) -> Int {
+  (column, row) = patch(spot)
+  var count = 0
+  for x in column - 1..=column + 1 {
+    for y in row - 1..=row + 1 { count += crowds.get((x, y)) else 0 }
+  }
+
+  count
+}
+
+// A blossom opens wide if it has room. In a crowd it's small and faint, or they'd make a white
+// blot.
+fn blossom(at: Spot, crowd: Int, edit rng: random.Rng) -> Html {
+  size = ((0.6 + 0.9 * rng.float().powi(2)) * 2.3 / F64(crowd).pow(0.24)).round_to(2)
+  brightness = min(0.75, 2.4 / F64(crowd).pow(0.6)).round_to(3)
+  """
+    <use href="#blossom" transform="translate({at.text()}) scale({size})" stroke-opacity="{brightness}"/>
+    """
 }
 
 fn touch(at: Spot, size: F64) -> Html {

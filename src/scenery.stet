@@ -1,7 +1,7 @@
 // Draws what's really there: the sky, the water, two bare banks and the figure.
 import markup
 import random
-import ./camera { Spot, frame_height, frame_width, near_shore, tenths }
+import ./camera { Spot, far_shore, frame_height, frame_width, near_shore, tenths }
 
 // The paints that the other drawings here refer to.
 pub const paints: Html = """
@@ -84,6 +84,19 @@ fn ripples(edit rng: random.Rng) -> Html {
   }
 
   "<g fill=\"#dfe6ea\">{glints}</g>"
+}
+
+// The shadows of small waves, which lie over the tree and break it up as they would a reflection.
+pub fn wavelets(edit rng: random.Rng) -> Html {
+  var shadows = ""
+  for _ in 0..420 {
+    nearness = rng.float()
+    at = Spot { x: frame_width * rng.float(), y: near_shore + nearness * (far_shore - near_shore) }
+    half = rng.between(18, 70)
+    shadows.add("M{at}q{half},{tenths(-2 - 3 * nearness)} {2 * half},0z")
+  }
+
+  "<path d=\"{shadows}\" fill=\"#1e2226\" fill-opacity=\".42\"/>"
 }
 
 pub fn near_bank(edit rng: random.Rng) -> Html {
