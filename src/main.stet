@@ -5,6 +5,7 @@ import system
 import ./film
 import ./grammar
 import ./river { River }
+import ./seeded
 import ./starters { Starter }
 import ./tree { HopLimit }
 
@@ -12,7 +13,7 @@ import ./tree { HopLimit }
 data Options {
   rules: cli.FileOrDash?,  // a file of rules, or - for standard input
   tree: Starter?,          // use a starter's rules
-  seed: Int = 1,           // decides the stone's wobble
+  seed: Int = 1,           // decides the wobble, and writes the rules if none are given
   hops: HopLimit = 3000,   // the most hops to grow
   print_rules: Bool,       // write the rules, to edit them, instead of the film
   out: cli.File?,          // save to this file instead of printing
@@ -42,7 +43,7 @@ fn read_rules(file: cli.FileOrDash, out: cli.File?) -> Text {
 
 fn chosen_rules(options: Options) -> Text {
   if options.rules is some(file) { return read_rules(file, options.out) }
-  starters.rules(options.tree else :willow)
+  if options.tree is some(starter) { starters.rules(starter) } else { seeded.rules(options.seed) }
 }
 
 fn run(options: Options) {

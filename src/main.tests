@@ -27,6 +27,14 @@ test "a starter's printed rules make the starter's film" with scenarios {
   })
 }
 
+test "a seed's printed rules make the seed's film" with scenarios {
+  with_tool(() => {
+    written = run_command("--seed 7 --print-rules").stdout
+    expect written.starts_with("# Written by seed 7.")
+    expect run_command("- --seed 7 --hops 20", input: written) == run_command("--seed 7 --hops 20")
+  })
+}
+
 test "a mistake is reported, and costs no file" with scenarios {
   with_tool(() => {
     expect run_command("greedy -o old.svg") == CommandResult {
