@@ -37,8 +37,23 @@ pub data Stone {
   luck: u64,
 }
 
-// Returns the fullest tree that has at most `limit` hops. Parents come before their children.
+// The first hop is the throw, and each of the others follows an earlier hop that has more energy.
+pub spec fn is_tree(hops: [Hop]) -> Bool {
+  hops.size >= 1 and hops[0].parent is none and every at in 1..hops.size {
+    hops[at].parent is some(parent) and parent < at and hops[at].energy < hops[parent].energy
+  }
+}
+
+// No hop comes down on the thrower's bank, or behind it.
+pub spec fn is_offshore(hops: [Hop]) -> Bool {
+  every hop in hops { hop.end.y > 0 }
+}
+
+// Returns the fullest tree that has at most `limit` hops.
 pub fn grow(grammar: Grammar, seed: Int, limit: HopLimit) -> List<Hop> {
+  claim terminates
+  claim is_tree(result) and is_offshore(result) and result.size <= limit
+
   // This is a binary search for the least energy that a stone needs to skip on. The tree for `high`
   // always fits, and at first that's the throw alone.
   var low = faintest_energy, high = throw_energy + 1, fullest: List<Hop> = [throw(grammar, seed)]
@@ -58,8 +73,16 @@ pub fn grow(grammar: Grammar, seed: Int, limit: HopLimit) -> List<Hop> {
 // Returns the tree in which every hop with `least_energy` or more skips on, or none if it would
 // have more than `limit` hops.
 fn grow_above(grammar: Grammar, seed: Int, least_energy: Int, limit: HopLimit) -> List<Hop>? {
+  proved require least_energy > 0
+  claim terminates
+  claim if result is some(grown) {
+    is_tree(grown) and is_offshore(grown) and grown.size <= limit
+  }
+
   var hops: List<Hop> = [throw(grammar, seed)], at = 0
   while at < hops.size {
+    decreases limit - at
+
     parent = hops[at]
     if parent.energy >= least_energy and parent.end.y > shallows {
       for index, outcome in grammar.rules[parent.stone.rule].outcomes {
@@ -92,6 +115,9 @@ fn throw(grammar: Grammar, seed: Int) -> Hop {
 
 // `index` is the outcome's place in its rule.
 fn skip(parent: Hop, parent_at: Size, outcome: Outcome, index: Size, wobble: Int) -> Hop {
+  claim result.parent == parent_at and result.end.y > 0
+  claim if parent.energy > 0 { result.energy < parent.energy }
+
   var rng = random.stream(parent.stone.luck, index)
   energy = energy_after(parent.energy, outcome.keeps, rng.below(wobble + 1))
   side = if parent.stone.is_mirrored { -1 } else { 1 }
