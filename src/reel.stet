@@ -1,23 +1,29 @@
 // Decides how far the tree has spread in each small frame.
 import ./river { River }
 
-// Each frame aims to show this percentage of the tree's length. The first is before the throw.
-const shares = [0, 2, 10, 30, 62, 100]
+// The first frame is before the throw, and the last has the whole tree. Each of those between aims
+// to show this percentage of the tree's length.
+const shares = [2, 10, 30, 62]
 
 // For each small frame, how many hops along every branch it shows.
 pub fn cuts(river: River) -> List<Int> {
+  // No frame shows less than the one before, and the last shows every hop.
+  claim result.size == shares.size + 2 and result[0] == 0
+  claim every frame in 1..result.size { result[frame - 1] <= result[frame] }
+  claim every hop in river.hops { hop.number <= result[result.size - 1] }
+
   lengths = lengths_so_far(river)
   depth = lengths.size - 1
   var cuts: List<Int> = [0]
-  for frame in 1..shares.size {
-    wanted = lengths.count(length => length * 100 < lengths[depth] * shares[frame])
+  for index, share in shares {
+    wanted = lengths.count(length => length * 100 < lengths[depth] * share)
 
     // If the tree is deep enough, every frame shows something new.
-    latest = depth - (shares.size - 1 - frame)
-    cuts.push(min(max(min(wanted, latest), cuts[frame - 1] + 1), depth))
+    latest = depth - (shares.size - index)
+    cuts.push(min(max(min(wanted, latest), cuts[index] + 1), depth))
   }
 
-  cuts
+  cuts + [depth]
 }
 
 // Item n is the total length of the first n hops of every branch.
