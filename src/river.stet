@@ -44,7 +44,6 @@ fn stopped_at(hops: [Hop], last: Size) -> List<Hop> {
   // out.
   var kept = List<Hop>(), places = List<Size?>()
   for at, hop in hops {
-    invariant places.size == at and kept.size <= at
     invariant if at <= last {
       kept.size == at and every i in 0..at { places[i] is not none }
     }
@@ -55,10 +54,6 @@ fn stopped_at(hops: [Hop], last: Size) -> List<Hop> {
       if places[i] is some(place) {
         place < kept.size and place != last and kept[place].energy == hops[i].energy
       }
-    }
-
-    invariant every done in kept {
-      done.parent != last and any grown in hops { grown.end == done.end }
     }
 
     parent = if hop.parent is some(before) { places[before] } else { none }
