@@ -41,10 +41,12 @@ pub fn svg(river: River, subtitle: Text?, seed: Int) -> Text {
 
   small.push(Frame { picture: cards.before_crossing(river.ways()[0] - 1) })
 
-  var ending = scene(camera, cuts.size - 1, :waving, faded)
-  ending.add(crossing.draw(river, camera))
-  hops = river.hops[river.winner].number.with_noun("hop", "hops")
-  large = Frame { picture: ending, caption: "across in {hops}" }
+  large = Frame {
+    picture: scene(camera, cuts.size - 1, :waving, faded),
+    highlight: crossing.draw(river, camera),
+    caption: "across in {river.hops[river.winner].number.with_noun("hop", "hops")}",
+  }
+
   stock.print(title, shared, small, large, edit rng).xml()
 }
 
@@ -68,7 +70,7 @@ fn growth(river: River, camera: Camera, cuts: [Int]) -> List<Html> {
 data Light { line_width: F64, brightness: F64 }
 
 const spreading = Light { line_width: 1.5, brightness: 1 }
-const faded = Light { line_width: 0.75, brightness: 0.8 }
+const faded = Light { line_width: 0.75, brightness: 0.9 }
 
 // The river, with all the growth up to that of `frame`.
 fn scene(camera: Camera, frame: Int, pose: Pose, light: Light) -> Html {

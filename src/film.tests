@@ -8,7 +8,7 @@ fn each_between(text: Str, before: Str, after: Str) -> List<Str> {
 
 // The frames that show the river.
 fn scenes(picture: Str) -> List<Str> {
-  each_between(picture, "<g class=\"frame\"", "url(#corners)")
+  each_between(picture, "<g class=\"frame\"", "url(#grain)")
     .filter(frame => frame.contains("#backdrop"))
 }
 
@@ -43,7 +43,7 @@ test "every ghost is drawn once, and never before its parent" (
 
 test "the cards open the film, interrupt it, and count the ways that sank" {
   picture = svg(River(grammar.parse("a -> b 70%, b 60%, b 50%\nb -> sinks"), 1, 200), "Oak", 1)
-  frames = each_between(picture, "<g class=\"frame\"", "url(#corners)")
+  frames = each_between(picture, "<g class=\"frame\"", "url(#grain)")
   expect frames.size == 10 and frames.count(frame => frame.contains("#border")) == 3
   expect frames[0].contains("or, Oak") and frames[4].contains("At each touch")
   expect frames[8].contains("2 ways, it sank.")

@@ -15,8 +15,12 @@ const margin =
 const edge = 50
 const length_gap = 18
 
-// `picture` is drawn as if its frame were `frame_width` across. `caption` goes on the film's edge.
-pub data Frame { picture: Html, caption: Text = "" }
+// The drawings are made as if the frame were `frame_width` across.
+pub data Frame {
+  picture: Html,
+  highlight: Html = "",  // The dark corners don't dim this.
+  caption: Text = "",    // This goes on the film's edge.
+}
 
 // The whole SVG. `shared` has the drawings that the frames refer to.
 pub fn print(title: Str, shared: Html, small: [Frame], large: Frame, edit rng: random.Rng) -> Html {
@@ -77,6 +81,7 @@ fn length(frames: [Frame], width: Int, edit top: Int, edit rng: random.Rng) -> H
       {frame.picture}
       {wear(edit rng)}
       <rect width="{frame_width}" height="{frame_height}" fill="url(#corners)"/>
+      {frame.highlight}
       </g>
       <rect x="{left}" y="{top + edge}" width="{width}" height="{height}" rx="{tenths(30 * scale)}" fill="url(#middle)" filter="url(#grain)"/>
       <text x="{left + width / 2}" y="{top + edge + height + 18}" font-size="14" font-style="italic" letter-spacing="1" fill="#a9aeb0">{frame.caption}</text>
