@@ -16,3 +16,19 @@
 5. The bright throw in the last frame is the one that crossed, from the figure to the bank.
 6. The same rules and seed always make the same film.
 7. A mistake in my rules is reported with its line, and never costs me a file.
+
+## Other rules
+- A stone also sinks when it has under 1% of the throw's energy, however large `--hops` is.
+- A hop that would return to the thrower's bank falls short and sinks in the shallows, which reach
+  out 15% as far as the throw. It's the only hop that's shorter than its energy.
+- The touch that's farthest out is the one that lands, and of a tie, the one that grew first. It's
+  carried a millionth of the throw farther, and the bank is put there.
+- Nothing grows from the landing. So a grammar whose every skip turns for home crosses in one hop.
+- The far bank reaches out to the landing and falls back on both sides.
+- The hop that lands is held back until the large frame.
+- There are always six small frames and three cards. A tree of under five hops' depth is whole
+  before the last small frame, and the remaining ones repeat it.
+- Distances along the bank are drawn 1.25 times as long, or less if the tree wouldn't fit.
+- In rules, `#` starts a comment and any line with `->` is a rule, so a title can have neither.
+- A skip with no rule, and a rule, setting or word that's given twice, are mistakes.
+- `--out` is refused if it names the file of rules.
