@@ -52,7 +52,10 @@ fn stopped_at(hops: [Hop], last: Size) -> List<Hop> {
     invariant if at > 0 { is_tree(kept) }
     invariant every i in 0..at {
       if places[i] is some(place) {
-        place < kept.size and place != last and kept[place].energy == hops[i].energy
+        place < kept.size
+          and place != last
+          and kept[place].energy == hops[i].energy
+          and kept[place].number == hops[i].number
       }
     }
 

@@ -37,11 +37,15 @@ pub data Stone {
   luck: u64,
 }
 
-// The first hop is the throw, and each of the others follows an earlier hop that has more energy.
+// The first hop is the throw, and each of the others follows an earlier hop.
 pub spec fn is_tree(hops: [Hop]) -> Bool {
-  hops.size >= 1 and hops[0].parent is none and every at in 1..hops.size {
-    hops[at].parent is some(parent) and parent < at and hops[at].energy < hops[parent].energy
+  hops.size >= 1 and hops[0].parent is none and hops[0].number == 1 and every at in 1..hops.size {
+    hops[at].parent is some(parent) and parent < at and follows(hops[at], hops[parent])
   }
+}
+
+spec fn follows(hop: Hop, parent: Hop) -> Bool {
+  hop.energy < parent.energy and hop.number == parent.number + 1
 }
 
 // No hop comes down on the thrower's bank, or behind it.
@@ -116,7 +120,7 @@ fn throw(grammar: Grammar, seed: Int) -> Hop {
 // `index` is the outcome's place in its rule.
 fn skip(parent: Hop, parent_at: Size, outcome: Outcome, index: Size, wobble: Int) -> Hop {
   claim result.parent == parent_at and result.end.y > 0
-  claim if parent.energy > 0 { result.energy < parent.energy }
+  claim if parent.energy > 0 { follows(result, parent) }
 
   var rng = random.stream(parent.stone.luck, index)
   energy = energy_after(parent.energy, outcome.keeps, rng.below(wobble + 1))
