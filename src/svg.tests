@@ -1,0 +1,274 @@
+// Reads an SVG picture as a browser would, so that tests can ask where a shape ends up and how it's
+// painted, whatever groups and references lie around it.
+//
+// It panics at anything that it doesn't know, since that might move or hide a shape.
+import scan
+import ./camera { Spot }
+
+// `alpha` is 0 for no paint. For a gradient, it's that of the clearest part.
+pub data Paint { color: Text, alpha: F64 }
+
+// A shape or a text, placed on the page.
+pub data Mark {
+  ids: Text,           // The ids that it's inside, outermost first, as in "/growth-1/blossom".
+  shape: Text,         // The element's name.
+  points: List<Spot>,  // A path's ends and control points, or four points around another shape.
+  fill: Paint,
+  stroke: Paint,
+  line_width: F64,
+  words: Text,
+}
+
+// The marks that are clipped to one rectangle of the page, in the order that they're painted.
+pub data Window { top_left: Spot, bottom_right: Spot, marks: List<Mark> }
+
+// `marks` has those that are in no window.
+pub data Page { width: F64, height: F64, windows: List<Window>, marks: List<Mark> }
+
+pub fn view(source: Str) -> Page {
+  var input = scan.new(source), named = Map<Text, Element>()
+  root = read_element(edit input, edit named) catch e { panic("the picture isn't XML: {e}") }
+  (width, height) = (root.number("width"), root.number("height"))
+  if root.attributes.get("viewBox") != "0 0 {width} {height}" { panic("the page is rescaled") }
+
+  var page = Page { width, height, windows: [], marks: [] }
+  page.draw(root, Pen {}, named)
+  page
+}
+
+type Element { name: Text, attributes: Map<Text, Text>, children: List<Element>, words: Text }
+
+const name_letters = ascii_set_where(c => c is 'a'..='z' | 'A'..='Z' | '0'..='9' | '-')
+
+// Also adds each element that has an id to `named`.
+fn read_element(edit input: scan.Scanner, edit named: Map<Text, Element>) -> Element {
+  input.expect_token("<")
+  var element = Element {
+    name: input.eat_word(name_letters),
+    attributes: Map(),
+    children: [],
+    words: "",
+  }
+
+  while input.skip_to_token() is not some('/' | '>') {
+    key = input.eat_word(name_letters)
+    input.expect_token("=\"")
+    element.attributes[key] = input.eat_until('"')
+    input.expect_token("\"")
+  }
+
+  if not input.eat("/>") {
+    input.expect_token(">")
+    loop {
+      element.words.add(input.eat_until('<').trim())
+      if input.eat("</{element.name}>") { break }
+      element.children.push(read_element(edit input, edit named))
+    }
+  }
+
+  if element.attributes.get("id") is some(id) { named[id] = element }
+  element
+}
+
+fn number(text: Str) -> F64 {
+  value = text.to_float() else panic("{text} isn't a number")
+  if not value.is_finite() { panic("{text} isn't finite") }
+  value
+}
+
+fn Element.number(self, key: Str, absent: F64 = 0) -> F64 {
+  if @attributes.get(key) is some(text) { number(text) } else { absent }
+}
+
+// What an element inherits from those around it.
+data Pen {
+  ids: Text = "",
+  is_clipped: Bool = false,
+  axes: Axes = Axes {},
+  fill: Paint = Paint { color: "#000", alpha: 1 },
+  stroke: Paint = Paint { color: "none", alpha: 0 },
+  fill_opacity: F64 = 1,
+  stroke_opacity: F64 = 1,
+  opacity: F64 = 1,
+  line_width: F64 = 1,
+}
+
+fn Page.draw(edit self, element: Element, outer: Pen, named: Map<Text, Element>) {
+  if element.name is "defs" | "title" { return }
+
+  var pen = outer.inside(element, named)
+  if element.attributes.get("clip-path") is some(address) {
+    [gate] = referent(address, named).children else panic("a window has one shape")
+    if pen.is_clipped or gate.name != "rect" { panic("a window is one plain rectangle") }
+    corners = outline(gate).map(corner => pen.inside(gate, named).axes.place(corner))
+    @windows.push(Window { top_left: corners[0], bottom_right: corners[2], marks: [] })
+    pen.is_clipped = true
+  }
+
+  match element.name {
+    "svg" | "g" => for child in element.children { @draw(child, pen, named) }
+    "use" => {
+      pen.axes = pen.axes.transformed("translate", [element.number("x"), element.number("y")])
+      @draw(referent(element.attributes.get("href") else "", named), pen, named)
+    }
+    else => {
+      edit marks = if pen.is_clipped { @windows[@windows.size - 1].marks } else { @marks }
+      marks.push(pen.mark(element))
+    }
+  }
+}
+
+fn referent(address: Str, named: Map<Text, Element>) -> read Element {
+  id = address.trim_prefix("url(").trim_suffix(")").trim_prefix("#")
+  named.get(id) else panic("nothing defines {address}")
+}
+
+fn Pen.inside(self, element: Element, named: Map<Text, Element>) -> Pen {
+  var pen = self
+  for key, value in element.attributes {
+    match key {
+      "id" => pen.ids.add("/{value}")
+      "fill" => pen.fill = paint(value, named)
+      "stroke" => pen.stroke = paint(value, named)
+      "fill-opacity" => pen.fill_opacity = number(value)
+      "stroke-opacity" => pen.stroke_opacity = number(value)
+      "opacity" => pen.opacity *= number(value)
+      "stroke-width" => pen.line_width = number(value)
+      "transform" => for step in value.trim_suffix(")").split(')') {
+        (name, amounts) = step.cut('(')
+        pen.axes = pen.axes.transformed(name.trim(), numbers(amounts else ""))
+      }
+      "d" | "x" | "y" | "width" | "height" | "cx" | "cy" | "r" | "rx" | "ry" => {}
+      "xmlns" | "viewBox" | "class" | "href" | "clip-path" | "filter" => {}
+      "stroke-linecap" | "stroke-linejoin" | "stroke-dasharray" => {}
+      "font-family" | "font-size" | "font-style" | "letter-spacing" | "text-anchor" => {}
+      else => panic("the attribute {key} is unknown")
+    }
+  }
+
+  pen
+}
+
+fn paint(color: Str, named: Map<Text, Element>) -> Paint {
+  if color == "none" { return Paint { color, alpha: 0 } }
+  if color.starts_with("#") { return Paint { color, alpha: 1 } }
+  var alpha = 1.0
+  for stop in referent(color, named).children { alpha = min(alpha, stop.number("stop-opacity", 1)) }
+  Paint { color, alpha }
+}
+
+fn Pen.mark(self, element: Element) -> Mark {
+  Mark {
+    ids: @ids,
+    shape: element.name,
+    points: outline(element).map(point => @axes.place(point)),
+    fill: Paint { ..@fill, alpha: @fill.alpha * @fill_opacity * @opacity },
+    stroke: Paint { ..@stroke, alpha: @stroke.alpha * @stroke_opacity * @opacity },
+    line_width: @line_width * @axes.right.x.hypot(@axes.right.y),
+    words: element.words,
+  }
+}
+
+// Where an element's origin is on the page, and where one of its units leads in each direction.
+data Axes {
+  origin: Spot = Spot { x: 0, y: 0 },
+  right: Spot = Spot { x: 1, y: 0 },
+  down: Spot = Spot { x: 0, y: 1 },
+}
+
+fn Axes.step(self, x: F64, y: F64) -> Spot {
+  Spot { x: x * @right.x + y * @down.x, y: x * @right.y + y * @down.y }
+}
+
+fn Axes.place(self, point: Spot) -> Spot {
+  step = @step(point.x, point.y)
+  @origin.moved(step.x, step.y)
+}
+
+fn Axes.transformed(self, name: Str, amounts: [F64]) -> Axes {
+  match (name, amounts) {
+    ("translate", [x, y]) => Axes { ..self, origin: @place(Spot { x, y }) }
+    ("scale", [both]) => Axes { ..self, right: @step(both, 0), down: @step(0, both) }
+    ("scale", [x, y]) => Axes { ..self, right: @step(x, 0), down: @step(0, y) }
+    ("rotate", [degrees]) => {
+      (sin, cos) = (degrees.to_radians().sin(), degrees.to_radians().cos())
+      Axes { ..self, right: @step(cos, sin), down: @step(-sin, cos) }
+    }
+    else => panic("the transform {name} is unknown")
+  }
+}
+
+fn outline(element: Element) -> List<Spot> {
+  match element.name {
+    "path" => path_points(element.attributes.get("d") else "")
+    "text" => [Spot { x: element.number("x"), y: element.number("y") }]
+    "rect" => {
+      at = Spot { x: element.number("x"), y: element.number("y") }
+      (width, height) = (element.number("width"), element.number("height"))
+      [at, at.moved(width, 0), at.moved(width, height), at.moved(0, height)]
+    }
+    "circle" | "ellipse" => {
+      at = Spot { x: element.number("cx"), y: element.number("cy") }
+      radius = element.number("r")
+      (rx, ry) = (element.number("rx", radius), element.number("ry", radius))
+      [at.moved(-rx, 0), at.moved(0, -ry), at.moved(rx, 0), at.moved(0, ry)]
+    }
+    else => panic("the element {element.name} is unknown")
+  }
+}
+
+const number_letters = ascii_set("0123456789.-, ")
+const separators = ascii_set(", ")
+
+// A minus sign needs no separator before it.
+fn numbers(text: Str) -> List<F64> {
+  text.replace("-", " -").split_in(separators).filter(word => word != "").map(word => number(word))
+}
+
+fn path_points(path: Str) -> List<Spot> {
+  var input = scan.new(path), points = List<Spot>(), at = Spot { x: 0, y: 0 }
+  while input.next() is some(command) {
+    amounts = numbers(input.eat_while(number_letters))
+    from = if command is 'a'..='z' { at } else { Spot { x: 0, y: 0 } }
+    match (command.lower_ascii(), amounts) {
+      ('m' | 'l' | 'q' | 'c', [_, _, ..]) => for pair in amounts.chunks(2) {
+        points.push(from.moved(pair[0], pair[1]))
+      }
+      ('h', [x]) => points.push(Spot { x: from.x + x, y: at.y })
+      ('v', [y]) => points.push(Spot { x: at.x, y: from.y + y })
+      ('a', [_, _, _, _, _, x, y]) => points.push(from.moved(x, y))
+      ('z', []) => {}
+      else => panic("the path command {command} is unknown")
+    }
+
+    at = points[points.size - 1]
+  }
+
+  points
+}
+
+test "a shape is moved and painted by all that's around it" {
+  page = view("""
+    <svg width="90" height="80" viewBox="0 0 90 80">
+    <defs><clipPath id="gate"><rect width="5" height="4"/></clipPath><path id="line" d="M1-2h3l-1,.5"/></defs>
+    <g transform="translate(10 20) scale(2)" clip-path="url(#gate)" stroke="#fff" opacity=".5">
+    <use href="#line" y="1" fill="none" stroke-opacity=".5"/>
+    </g>
+    <text x="3" y="4">A caption</text>
+    </svg>
+    """)
+  line = Mark {
+    ids: "/line",
+    shape: "path",
+    points: [Spot { x: 12, y: 18 }, Spot { x: 18, y: 18 }, Spot { x: 16, y: 19 }],
+    fill: Paint { color: "none", alpha: 0 },
+    stroke: Paint { color: "#fff", alpha: 0.25 },
+    line_width: 2,
+    words: "",
+  }
+
+  expect page.windows == [
+    Window { top_left: Spot { x: 10, y: 20 }, bottom_right: Spot { x: 20, y: 28 }, marks: [line] },
+  ]
+  expect page.marks.map(mark => mark.words) == ["A caption"]
+}
