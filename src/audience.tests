@@ -5,25 +5,46 @@ import ./film
 import ./grammar
 import ./river { River }
 import ./samples { AnyGrammar, SmallLimit }
-import ./svg { Mark, Window }
+import ./seeded
+import ./starters { Starter }
+import ./svg { Mark, Paint, Window }
+import ./tree { Point }
 
 // The film's numbers are written in tenths, so a place may be this far from the exact one.
 const rounding = 0.1
 
+// Rules that are wholly random seldom make a deep tree, so the program's own are tried too.
+type Rules = random(AnyGrammar) | starter(Starter) | from_seed
+data AnyFilm { rules: Rules, seed: Int, limit: SmallLimit }
+
+fn AnyFilm.river(self) -> River {
+  rules = match @rules {
+    :random(any) => any.grammar()
+    :starter(starter) => grammar.parse(starters.rules(starter))
+    :from_seed => grammar.parse(seeded.rules(@seed))
+  }
+
+  River(rules, @seed, @limit)
+}
+
 // A frame that shows the river. Its marks are measured from its own corner, as if it were 1,400 by
 // 1,050.
-data Scene { marks: List<Mark> }
+data Scene { marks: List<Mark>, caption: Text }
 
 // The six small scenes, and then the large one.
 fn watch(river: River, seed: Int) -> List<Scene> {
   page = svg.view(film.svg(river, none, seed))
-  [1, 2, 3, 5, 6, 7, 9].map(frame => Scene(page.windows[frame]))
+  [1, 2, 3, 5, 6, 7, 9].map(frame => Scene(page.windows[frame], page.marks))
 }
 
-fn Scene.new(window: Window) -> Scene {
+fn Scene.new(window: Window, outside: [Mark]) -> Scene {
   corner = window.top_left
   zoom = 1400 / (window.bottom_right.x - corner.x)
+  below = Spot { x: (corner.x + window.bottom_right.x) / 2, y: window.bottom_right.y }
+  caption =
+    outside.first_where(mark => mark.shape == "text" and mark.points[0].distance(below) < 25)
   Scene {
+    caption: caption?.words else "",
     marks: window.marks.map(mark => Mark {
       ..mark,
       points: mark.points.map(at => Spot {
@@ -72,12 +93,8 @@ test "ten frames lie in reading order on the page, apart from each other, and th
   }
 }
 
-test "neither the growth nor the land shifts from one frame to the next" (
-  any: AnyGrammar,
-  seed: Int,
-  limit: SmallLimit,
-) {
-  scenes = watch(River(any.grammar(), seed, limit), seed)
+test "neither the growth nor the land shifts from one frame to the next" (any: AnyFilm) {
+  scenes = watch(any.river(), any.seed)
   for at, after in scenes[1..] {
     before = scenes[at]
     grown = before.part("growth")
@@ -88,15 +105,148 @@ test "neither the growth nor the land shifts from one frame to the next" (
   }
 }
 
-test "in every frame, the figure stands where the throw begins" (
-  any: AnyGrammar,
-  seed: Int,
-  limit: SmallLimit,
-) {
-  scenes = watch(River(any.grammar(), seed, limit), seed)
+test "in every frame, the figure stands where the throw begins" (any: AnyFilm) {
+  scenes = watch(any.river(), any.seed)
   start = scenes[6].part("crossing")[0].points[0]
   for scene in scenes {
     // The figure's stride puts its feet a little to one side.
     expect scene.feet().x.is_near(start.x, 10) and start.y - 15 < scene.feet().y < start.y
   }
+}
+
+// Where NOTES.md says that the river's points belong in a frame.
+data Chart { start: Spot, x_scale: F64, y_scale: F64 }
+
+fn Chart.new(river: River) -> Chart {
+  places = river.hops.map(hop => F64(hop.end.x))
+  (left, right) = (places.min() else 0, places.max() else 0)
+  y_scale = 730 / F64(river.width)
+  x_scale = min(1.25 * y_scale, 1240 / (right - left))
+  Chart { start: Spot { x: 700 - x_scale * (left + right) / 2, y: 215 }, x_scale, y_scale }
+}
+
+fn Chart.spot(self, point: Point) -> Spot {
+  @start.moved(@x_scale * F64(point.x), @y_scale * F64(point.y))
+}
+
+fn Chart.takeoff(self, river: River, at: Size) -> Spot {
+  if river.hops[at].parent is some(parent) { @spot(river.hops[parent].end) } else { @start }
+}
+
+// Whether the way from `from` to `to` is along `heading`, and at least `distance` long.
+fn Chart.leads(self, from: Spot, to: Spot, heading: F64, distance: F64) -> Bool {
+  angle = (@x_scale * heading.to_radians().sin()).atan2(@y_scale * heading.to_radians().cos())
+  length = max(from.distance(to), distance)
+  from.moved(length * angle.sin(), length * angle.cos()).distance(to) < 3 * rounding
+}
+
+// Expects a curve's four points to follow the hop, from no more than `spread` to one side.
+fn expect_flight(curve: [Spot], river: River, at: Size, spread: F64) {
+  chart = Chart(river)
+  hop = river.hops[at]
+  (start, end) = (chart.takeoff(river, at), chart.spot(hop.end))
+  expect curve.size == 4
+  expect curve[0].distance(start) < spread + rounding and curve[3].distance(end) < spread + rounding
+  expect chart.leads(curve[0], curve[1], hop.start_heading, start.distance(end) / 4)
+  expect chart.leads(curve[2], curve[3], hop.end_heading, start.distance(end) / 4)
+}
+
+// The drawing of one hop, which is its threads and then the rings where it came down.
+data Ghost { threads: List<Mark> = [], rings: List<Mark> = [] }
+
+fn Scene.ghosts(self) -> List<Ghost> {
+  var ghosts = List<Ghost>(), was_thread = false
+  for mark in @part("growth") {
+    is_thread = mark.shape == "path"
+    if is_thread and not was_thread { ghosts.push(Ghost {}) }
+    edit ghost = ghosts[ghosts.size - 1]
+    if is_thread { ghost.threads.push(mark) } else { ghost.rings.push(mark) }
+    was_thread = is_thread
+  }
+
+  ghosts
+}
+
+// The indexes of the hops that are ghosts, no more than `depth` along their branches.
+fn ghostly_hops(river: River, depth: Int) -> List<Int> {
+  List
+    .filled_by(river.hops.size, at => at)
+    .filter(at => at != river.winner and river.hops[at].number <= depth)
+}
+
+// Whether a journey of at most `depth` hops can go no farther than this one.
+fn is_tip(river: River, at: Size, depth: Int) -> Bool {
+  number = river.hops[at].number
+  number == depth or (number < depth and river.hops.all(hop => hop.parent != at))
+}
+
+test "each ghost is drawn where its hop went, and blossoms if it sank" (any: AnyFilm) {
+  river = any.river()
+  hops = ghostly_hops(river, river.hops.size)
+  ghosts = watch(river, any.seed)[6].ghosts()
+  expect ghosts.size == hops.size
+  for index, ghost in ghosts {
+    at = hops[index]
+
+    // The threads of a bundle lie side by side, about as far to the left as to the right.
+    spread = if ghost.threads.size == 1 { 0.0 } else { F64(ghost.threads.size + 1) }
+    for thread in ghost.threads { expect_flight(thread.points, river, at, spread) }
+    core = List.filled_by(4, point => middle(ghost.threads.map(thread => thread.points[point])))
+    expect_flight(core, river, at, min(spread, 2.25))
+
+    expect ghost.rings.size == if is_tip(river, at, river.hops.size) { 3 } else { 1 }
+    for ring in ghost.rings {
+      expect middle(ring.points).distance(Chart(river).spot(river.hops[at].end)) < rounding
+    }
+  }
+}
+
+test "each frame shows the hops and the ways that its caption counts" (any: AnyFilm) {
+  river = any.river()
+  scenes = watch(river, any.seed)
+  expect scenes[0].caption == "one stone" and scenes[0].ghosts().is_empty()
+  for scene in scenes[1..6] {
+    depth = scene.caption.words().get(1)?.to_int() else panic("the caption counts no hops")
+    ways = List.filled_by(river.hops.size, at => is_tip(river, at, depth)).count(is_way => is_way)
+    expect scene.caption
+      == "after {depth.with_noun("hop", "hops")}, {ways.with_noun("way", "ways")}"
+    expect scene.ghosts().size == ghostly_hops(river, depth).size
+  }
+
+  expect scenes[5].ghosts().size == river.hops.size - 1
+  expect scenes[6].caption == "across in {river.crossing().size.with_noun("hop", "hops")}"
+}
+
+// How much a paint lightens black, from 0 to 1.
+fn glow(paint: Paint) -> F64 {
+  digits = paint.color.strip_prefix("#") else return 0
+  width = digits.size / 3
+  green = digits[width..2 * width].parse_digits(16) else panic("{paint.color} isn't a color")
+  paint.alpha * F64(green) / F64(16.pow(width) - 1)
+}
+
+test "every ghost can be seen, in every frame that has it" (any: AnyFilm) {
+  for scene in watch(any.river(), any.seed) {
+    for ghost in scene.ghosts() {
+      // A line's width is in the page's pixels.
+      expect ghost.threads.all(thread => glow(thread.stroke) > 0.3 and thread.line_width > 0.25)
+      expect ghost.rings.all(ring => glow(ring.stroke) > 0.08 and ring.line_width > 0.025)
+      expect (ghost.threads + ghost.rings).all(mark => mark.fill.alpha == 0)
+    }
+  }
+}
+
+test "only the last frame has the throw that crossed, which outshines every ghost" (any: AnyFilm) {
+  river = any.river()
+  scenes = watch(river, any.seed)
+  expect scenes[..6].all(scene => scene.part("crossing").is_empty())
+
+  [halo, line] = scenes[6].part("crossing") else panic("the crossing is a line and its halo")
+  expect halo.points == line.points and line.points.size == 4 * river.crossing().size
+  for step, at in river.crossing() {
+    expect_flight(line.points[4 * step..4 * step + 4], river, at, 0)
+  }
+
+  expect glow(line.stroke) == 1 and line.line_width > 3
+  for mark in scenes[6].part("growth") { expect glow(mark.stroke) < 0.65 }
 }
