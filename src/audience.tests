@@ -250,3 +250,73 @@ test "only the last frame has the throw that crossed, which outshines every ghos
   expect glow(line.stroke) == 1 and line.line_width > 3
   for mark in scenes[6].part("growth") { expect glow(mark.stroke) < 0.65 }
 }
+
+// The solid shapes, topmost first. Pebbles, the stone and the bright line's beads are too small to
+// count.
+fn Scene.ground(self) -> List<Mark> {
+  @marks.reversed().filter(mark => {
+    mark.fill.alpha > 0.5 and mark.points.any(point => point.distance(mark.points[0]) > 40)
+  })
+}
+
+// Whether a ray to the right of `spot` crosses the outline an odd number of times.
+fn encloses(outline: [Spot], spot: Spot) -> Bool {
+  var is_inside = false, from = outline[outline.size - 1]
+  for to in outline {
+    crosses = (from.y > spot.y) != (to.y > spot.y)
+      and spot.x < from.x + (to.x - from.x) * (spot.y - from.y) / (to.y - from.y)
+    if crosses { is_inside = not is_inside }
+    from = to
+  }
+
+  is_inside
+}
+
+fn color_at(ground: [Mark], spot: Spot) -> Text {
+  ground.first_where(mark => encloses(mark.points, spot))?.fill.color else "none"
+}
+
+const water = "url(#water)"
+const far_bank = "url(#sand)"
+const near_bank = "#1c1f21"
+
+fn expect_one_landing(river: River, seed: Int) {
+  chart = Chart(river)
+  scenes = watch(river, seed)
+  ground = scenes[6].ground()
+  for at, hop in river.hops {
+    // A branch that ties with the winner comes down at the water's very edge.
+    touch = chart.spot(hop.end)
+    expect color_at(ground, touch.moved(0, -rounding)) == water
+    if at == river.winner {
+      expect color_at(ground, touch.moved(0, 2 * rounding)) == far_bank
+    }
+  }
+
+  stone = scenes[6].part("stone").last() else panic("there's no stone")
+  expect color_at(ground, middle(stone.points)) == far_bank
+  expect middle(stone.points).distance(chart.spot(river.hops[river.winner].end)) < 40
+  for scene in scenes {
+    expect color_at(scene.ground(), Spot { x: scene.feet().x, y: 210 }) == near_bank
+
+    // No water is painted over the growth.
+    first_ghost = scene.marks.find_where(mark => mark.ids.contains("growth")) else continue
+    expect scene.marks[first_ghost..].all(mark => mark.fill.color != water)
+  }
+}
+
+test "one branch is seen to land, and every other touch is on open water" (any: AnyFilm) {
+  expect_one_landing(any.river(), any.seed)
+}
+
+test "the banks leave every ghost on the water, however wide or narrow the river is" {
+  rules = each(
+    "a -> sinks",
+    "wobble 0\nspin left 0\na -> a 50%, a 50%",
+    "wobble 0\na -> a 70% left 20, a 70% right 20",
+    "a -> b 99% left 90, b 99% right 90\nb -> b 99% spin left 0",
+    "wobble 0\nspin left 0\na -> a 99%, back 99% left 180\nback -> sinks",
+  )
+  seed = each(1, 2, 3)
+  expect_one_landing(River(grammar.parse(rules), seed, 1000), seed)
+}

@@ -12,6 +12,7 @@ import ./reel
 import ./river { River }
 import ./scenery { Pose }
 import ./stock { Frame }
+import ./tree { Point, shallows }
 
 const title = "Every Way the Stone Went"
 
@@ -24,7 +25,7 @@ pub fn svg(river: River, subtitle: Text?, seed: Int) -> Text {
     <g id="backdrop">{scenery.backdrop(camera.thrower, edit rng)}</g>
     <g id="foreground">
     {scenery.wavelets(edit rng)}
-    {scenery.near_bank(edit rng)}
+    {scenery.near_bank(camera.spot(Point { x: 0, y: shallows }).y, edit rng)}
     {scenery.far_bank(camera.spot(river.hops[river.winner].end), edit rng)}
     </g>
     {growth(river, camera, cuts)}

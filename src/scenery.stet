@@ -99,11 +99,14 @@ pub fn wavelets(edit rng: random.Rng) -> Html {
   "<path d=\"{shadows}\" fill=\"#1e2226\" fill-opacity=\".42\"/>"
 }
 
-pub fn near_bank(edit rng: random.Rng) -> Html {
+// `shallows` is how far down the frame the nearest touch can be. A wide river is drawn small, and
+// then the bank juts out less, so that it covers no touch.
+pub fn near_bank(shallows: F64, edit rng: random.Rng) -> Html {
+  jut = min(1, (shallows - near_shore) / 12)
   """
     <g fill="#1c1f21">
-    <path d="{ridge(near_shore - 14, 3, edit rng)}"/><path d="{ridge(near_shore + 5, 4, edit rng)}"/>
-    <rect y="{near_shore - 3}" width="{frame_width}" height="4"/>
+    <path d="{ridge(near_shore - 14, 3, edit rng)}"/><path d="{ridge(near_shore + 5 * jut, 4 * jut, edit rng)}"/>
+    <rect y="{near_shore - 3}" width="{frame_width}" height="{tenths(3 + jut)}"/>
     </g>
     """
 }
