@@ -232,9 +232,14 @@ fn throw(grammar: Grammar, seed: Int) -> Hop {
 }
 
 // `index` is the outcome's place in its rule. The new hop isn't yet joined to its parent.
-fn skip(parent: Hop, outcome: Outcome, index: Size, wobble: Int) -> Hop {
+fn skip(parent: Hop, outcome: Outcome, index: Size, wobble: grammar.Wobble) -> Hop {
   claim result.parent is none and result.end.y > 0
   claim if parent.energy > 0 { follows(result, parent) }
+
+  // The hop follows its outcome's rule next, and keeps its share of the energy, less the wobble's.
+  claim result.stone.rule == outcome.rule
+  spec share = parent.energy * outcome.keeps / 100
+  claim share * (100 - wobble) / 100 <= result.energy <= share
 
   var rng = random.stream(parent.stone.luck, index)
   energy = energy_after(parent.energy, outcome.keeps, rng.below(wobble + 1))

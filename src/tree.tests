@@ -77,6 +77,16 @@ test "allowing more hops moves none" (any: AnyGrammar, seed: Int, limit: SmallLi
   expect grow(any.grammar(), seed, limit).all(hop => larger.has(hop.end))
 }
 
+test "a hop strays from its veer by no more than the wobble" (
+  any: AnyGrammar,
+  outcome: Outcome,
+  seed: Int,
+) {
+  first = throw(any.grammar(), seed)
+  turn = skip(first, outcome, 0, any.wobble).start_heading - first.end_heading
+  expect (turn - F64(outcome.veer)).to_radians().cos() >= F64(any.wobble).to_radians().cos() - 1e-9
+}
+
 test "the seed decides the wobble" {
   rules = grammar.parse("a -> a 70% left 20, a 70% right 20")
   expect grow(rules, 1, 50) == grow(rules, 1, 50)
