@@ -1,6 +1,6 @@
 // Sizes the river around a tree, so that exactly one branch lands.
 import ./grammar { Grammar }
-import ./tree { Hop, HopLimit, is_offshore, is_tree }
+import ./tree { Hop, HopLimit, Point, is_offshore, is_tree }
 
 // The far bank is `width` from the thrower's, and `hops[winner]` is the hop that lands on it.
 pub type River { pub readonly hops: List<Hop>, pub readonly width: Int, pub readonly winner: Size }
@@ -13,13 +13,56 @@ pub type River { pub readonly hops: List<Hop>, pub readonly width: Int, pub read
 pub fn River.new(grammar: Grammar, seed: Int, limit: HopLimit) -> River {
   claim terminates
   claim result.hops.size <= limit
+  claim is_sized_around(result, tree.grow(grammar, seed, limit))
 
   around(tree.grow(grammar, seed, limit))
 }
 
+// The bank is just beyond the farthest touch, the first hop to get there lands, and the river has
+// all that was grown but for what would have followed that.
+spec fn is_sized_around(river: River, grown: [Hop]) -> Bool {
+  landing = grown.get(river.winner) else return false
+  river.width == landing.end.y + 1
+    and grown.all(hop => hop.end.y < river.width)
+    and grown[..river.winner].all(hop => hop.end.y < landing.end.y)
+    and is_stopped_at(river.hops.with_item_at(river.winner, landing), grown, river.winner)
+    and identical(river.hops[river.winner], Hop {
+      ..landing,
+      end: Point { x: landing.end.x, y: river.width },
+    })
+}
+
+// `kept` has each of the hops that don't come after `last`, once and in order, and no others.
+spec fn is_stopped_at(kept: [Hop], hops: [Hop], last: Int) -> Bool {
+  are_copies(kept, hops, range_list(0, hops.size).filter(at => not comes_after(hops, at, last)))
+}
+
+// Whether the journey to `hops[at]` goes through `hops[earlier]` on the way.
+spec fn comes_after(hops: [Hop], at: Int, earlier: Int) -> Bool {
+  decreases at
+
+  hop = hops.get(at) else return false
+  hop.parent is some(parent)
+    and parent < at
+    and (parent == earlier or comes_after(hops, parent, earlier))
+}
+
+// The copies are of the hops at `sources`, and each one's parent is the copy of its own.
+spec fn are_copies(copies: [Hop], hops: [Hop], sources: [Int]) -> Bool {
+  copies.size == sources.size and every place, hop in copies {
+    hops.get(sources[place]) is some(source)
+      and identical(Hop { ..hop, parent: source.parent }, source)
+      and if hop.parent is some(parent) {
+        parent < place and source.parent == sources[parent]
+      } else {
+        source.parent is none
+      }
+  }
+}
+
 fn around(hops: [Hop]) -> River {
   proved require is_tree(hops) and is_offshore(hops)
-  claim result.hops.size <= hops.size
+  claim result.hops.size <= hops.size and is_sized_around(result, hops)
 
   winner = hops.find_max_by(hop => hop.end.y) else panic("there's always a throw")
 
@@ -35,7 +78,7 @@ fn around(hops: [Hop]) -> River {
 fn stopped_at(hops: [Hop], last: Size) -> List<Hop> {
   proved require is_tree(hops) and last < hops.size
   claim is_tree(result) and last < result.size <= hops.size
-  claim result[last].end == hops[last].end
+  claim identical(result[last], hops[last]) and is_stopped_at(result, hops, last)
   claim every hop in result {
     hop.parent != last and any grown in hops { grown.end == hop.end }
   }
@@ -43,12 +86,30 @@ fn stopped_at(hops: [Hop], last: Size) -> List<Hop> {
   // For each hop so far, `places` has the index that its children name, or none if they're left
   // out.
   var kept = List<Hop>(), places = List<Size?>()
+  spec var sources: [Int] = []
   for at, hop in hops {
     invariant if at <= last {
       kept.size == at and every i in 0..at { places[i] is not none }
     }
 
-    invariant if at > last { last < kept.size and kept[last].end == hops[last].end }
+    invariant if at > last { last < kept.size and identical(kept[last], hops[last]) }
+    invariant places.size == at
+    invariant every i in 0..at {
+      if i <= last {
+        places[i] == if i == last { none } else { i }
+      }
+    }
+
+    invariant sources == range_list(0, at).filter(i => not comes_after(hops, i, last))
+    invariant are_copies(kept, hops, sources)
+    invariant every i in 0..at {
+      (places[i] is none) == (i == last or comes_after(hops, i, last))
+    }
+
+    invariant every i in 0..at {
+      if places[i] is some(place) { place < sources.size and sources[place] == i }
+    }
+
     invariant if at > 0 { is_tree(kept) }
     invariant every i in 0..at {
       if places[i] is some(place) {
@@ -62,7 +123,11 @@ fn stopped_at(hops: [Hop], last: Size) -> List<Hop> {
     parent = if hop.parent is some(before) { places[before] } else { none }
     is_kept = hop.parent is none or parent is not none
     places.push(if is_kept and at != last { kept.size } else { none })
-    if is_kept { kept.push(Hop { ..hop, parent }) }
+    prove is_kept == not comes_after(hops, at, last)
+    if is_kept {
+      kept.push(Hop { ..hop, parent })
+      spec sources = sources + [at]
+    }
   }
 
   kept
