@@ -26,15 +26,27 @@ Options is cli.Cli {
 // The ways that a run can fail. Each one holds the message for the user.
 type Failure = bad_rules(Text) | bad_input(Text) | write_failed(Text)
 
-fn read_rules(file: cli.FileOrDash, out: cli.File?) -> Text {
-  bytes = {
-    if file.path() is some(path) and out is some(target) and io.is_same_file(path, target.path()) {
-      fail Failure.bad_input("--out would overwrite the rules")
-    }
+// Fails if saving to `out` would replace the file that the bytes come from.
+fn read_unless_output(source: Path?, out: Path?) -> List<u8> {
+  refusal = Failure.bad_input("--out would overwrite the rules")
+  if out is some(target) {
+    if source is some(path) {
+      if io.is_same_file(path, target) { fail refusal }
+    } else if io.open_stdin() is some(redirected) {
+      if io.stat(target) is some(existing) and existing.is_same_file(redirected.stat()) {
+        fail refusal
+      }
 
-    reader = io.reader_or_stdin(file.path())
-    reader.read_all()
-  } catch io.Error(e) {
+      return redirected.read_all()
+    }
+  }
+
+  reader = io.reader_or_stdin(source)
+  reader.read_all()
+}
+
+fn read_rules(file: cli.FileOrDash, out: cli.File?) -> Text {
+  bytes = read_unless_output(file.path(), out?.path()) catch io.Error(e) {
     fail Failure.bad_input("{e}")
   }
 

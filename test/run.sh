@@ -22,6 +22,23 @@ echo 'a -> a 70% left 20, a 60% right 30' > fork
 expect_exit 0 "$PROGRAM" fork
 expect_text out '</svg>'
 
+# The rules are safe from --out under any name, and when they come as standard input.
+cp fork original
+ln -s fork link
+expect_exit 2 "$PROGRAM" fork -o link
+expect_exit 2 "$PROGRAM" - -o fork < fork
+expect_text err 'would overwrite the rules'
+cmp fork original
+
+# Any other file can be written, whether it's new or not.
+"$PROGRAM" fork --hops 20 > expected
+expect_exit 0 "$PROGRAM" - --hops 20 -o saved < fork
+cmp saved expected
+expect_exit 0 "$PROGRAM" - --hops 20 -o original < fork
+cmp original expected
+cat fork | expect_exit 0 "$PROGRAM" - --hops 20 -o piped
+cmp piped expected
+
 expect_exit 2 "$PROGRAM" missing
 expect_text err 'no such file or folder'
 
