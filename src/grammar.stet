@@ -25,6 +25,7 @@ pub data Rule { outcomes: List<Outcome> }
 pub data Grammar { title: Text?, spin: Degrees, wobble: Wobble, rules: List<Rule> }
 
 pub table Problem | message: Str {
+  not_utf8        | "this isn't UTF-8 text"
   no_rules        | "there are no rules; try one such as: hop -> hop 80% left 20, hop 70% right 30"
   unknown_line    | "expected a rule (NAME -> ...), or a title, spin or wobble"
   bad_name        | "expected a one-word name before the ->"
@@ -51,6 +52,13 @@ const default_wobble = 4
 
 // A line that isn't blank, without its comment.
 type Line { number: Int, text: Str }
+
+pub fn decode(source: [u8]) -> Text {
+  if source.utf8() is some(text) { return text }
+  index = source.split('\n').list().find_where(line => line.utf8() is none)
+    else panic("a line break is never part of a character")
+  fail Mistake { line: index + 1, problem: :not_utf8 }
+}
 
 pub fn parse(source: Str) -> Grammar {
   lines = meaningful_lines(source)

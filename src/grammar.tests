@@ -58,6 +58,22 @@ test "each mistake is reported with its line and word" {
   expect refusal("a -> a 5% a 6%") == (1, :unknown_word, "a")
 }
 
+test "bytes that aren't UTF-8 are reported with their line" {
+  good = "title Öl\r\n\na -> sinks # "
+  expect decode(good) == good
+  expect decode(concat([good, [u8(0xc3)], "\nwobble 1"])) fails Mistake {
+    line: 3,
+    problem: :not_utf8,
+    ..,
+  }
+}
+
+test "blank lines and comments count toward a mistake's line" (before: u8, after: u8) {
+  mistake = each("hello", "b -> c 5%", "a -> sinks", "two words -> sinks", "wobble 91")
+  source = "a -> sinks\n" + "# note\r\n\n".repeat(before) + mistake + "\n".repeat(after)
+  expect refusal(source).0 == 2 + 2 * Int(before)
+}
+
 test "damaged rules are refused, or name only rules that exist" (position: u16, new_byte: u8?) {
   var source =
     copy "title T\nspin left 2\nwobble 3\na -> b 9% left 4 drift 5%, a 8%\nb -> sinks".bytes

@@ -50,7 +50,7 @@ fn read_rules(file: cli.FileOrDash, out: cli.File?) -> Text {
     fail Failure.bad_input("{e}")
   }
 
-  bytes.into_text() else fail Failure.bad_rules("the rules aren't UTF-8 text")
+  grammar.decode(bytes) catch mistake { fail Failure.bad_rules(mistake.describe()) }
 }
 
 fn chosen_rules(options: Options) -> Text {

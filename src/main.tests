@@ -52,7 +52,7 @@ test "each other failure has its exit code" with scenarios {
   with_tool(() => {
     write_file("binary", [u8(255)])
     expect run_command("binary")
-      == CommandResult { exit_code: 1, stderr: "stone: the rules aren't UTF-8 text\n" }
+      == CommandResult { exit_code: 1, stderr: "stone: line 1: this isn't UTF-8 text\n" }
     expect run_command("x")
       == CommandResult { exit_code: 2, stderr: "stone: \"x\": no such file or folder\n" }
     expect run_command("fork --tree elm").exit_code == 2
