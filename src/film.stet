@@ -16,7 +16,7 @@ import ./tree { Point, shallows }
 
 const title = "Every Way the Stone Went"
 
-pub fn svg(river: River, subtitle: Text?, seed: Int) -> Text {
+pub fn svg(river: River, subtitle: Text?, seed: Int) -> Text uses nothing {
   camera = Camera(river)
   cuts = reel.cuts(river)
   var rng = random.new(seed)

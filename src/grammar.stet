@@ -60,7 +60,7 @@ pub fn decode(source: [u8]) -> Text {
   fail Mistake { line: index + 1, problem: :not_utf8 }
 }
 
-pub fn parse(source: Str) -> Grammar {
+pub fn parse(source: Str) -> Grammar uses nothing {
   lines = meaningful_lines(source)
   names = rule_names(lines)
   var grammar = Grammar { title: none, spin: default_spin, wobble: default_wobble, rules: [] }

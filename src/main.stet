@@ -58,6 +58,13 @@ fn chosen_rules(options: Options) -> Text {
   if options.tree is some(starter) { starters.rules(starter) } else { seeded.rules(options.seed) }
 }
 
+// Nothing is saved or printed until the chosen rules have been read without a mistake.
+claim before io.save_or_print(_, _) {
+  any chosen_rules(_) returned source { grammar.parse(source) returned _ }
+}
+
+claim never uses files except [files.read, io.save_or_print]
+
 fn run(options: Options) {
   source = chosen_rules(options)
   rules = grammar.parse(source) catch mistake { fail Failure.bad_rules(mistake.describe()) }

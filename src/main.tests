@@ -19,6 +19,13 @@ test "the same rules make the same film, however they come and go" with scenario
   })
 }
 
+test "the title, the seed and the limit all reach the film" with scenarios {
+  with_tool(() => {
+    expect run_command("- --seed 5 --hops 20", input: "title Oak\n{fork}")
+      == CommandResult { stdout: film.svg(River(grammar.parse(fork), 5, 20), "Oak", 5) }
+  })
+}
+
 test "a starter's printed rules make the starter's film" with scenarios {
   with_tool(() => {
     expect run_command("--tree fern --print-rules -o mine") == CommandResult {}

@@ -10,7 +10,7 @@ pub type River { pub readonly hops: List<Hop>, pub readonly width: Int, pub read
   claim every at, hop in @hops { (hop.end.y >= @width) == (at == @winner) }
   claim every hop in @hops { hop.parent != @winner }
 
-pub fn River.new(grammar: Grammar, seed: Int, limit: HopLimit) -> River {
+pub fn River.new(grammar: Grammar, seed: Int, limit: HopLimit) -> River uses nothing {
   claim terminates
   claim result.hops.size <= limit
   claim is_sized_around(result, tree.grow(grammar, seed, limit))

@@ -15,7 +15,7 @@ const moods: List<Text> = [
 ]
 
 // Returns the text of the rules, as a person would write them.
-pub fn rules(seed: Int) -> Text {
+pub fn rules(seed: Int) -> Text uses nothing {
   var dice = Dice { rng: random.stream(seed, 1) }
   habit = Habit.all[dice.roll(0, Habit.all.size - 1)]
   title = "The {dice.pick(moods)} {dice.pick(habit.names)}"
