@@ -86,7 +86,7 @@ fn stopped_at(hops: [Hop], last: Size) -> List<Hop> {
   // For each hop so far, `places` has the index that its children name, or none if they're left
   // out.
   var kept = List<Hop>(), places = List<Size?>()
-  spec var sources: [Int] = []
+  spec var sources: [Int] = []  // Where each of `kept` is in `hops`.
   for at, hop in hops {
     invariant if at <= last {
       kept.size == at and every i in 0..at { places[i] is not none }
@@ -94,12 +94,6 @@ fn stopped_at(hops: [Hop], last: Size) -> List<Hop> {
 
     invariant if at > last { last < kept.size and identical(kept[last], hops[last]) }
     invariant places.size == at
-    invariant every i in 0..at {
-      if i <= last {
-        places[i] == if i == last { none } else { i }
-      }
-    }
-
     invariant sources == range_list(0, at).filter(i => not comes_after(hops, i, last))
     invariant are_copies(kept, hops, sources)
     invariant every i in 0..at {
@@ -110,7 +104,6 @@ fn stopped_at(hops: [Hop], last: Size) -> List<Hop> {
       if places[i] is some(place) { place < sources.size and sources[place] == i }
     }
 
-    invariant if at > 0 { is_tree(kept) }
     invariant every i in 0..at {
       if places[i] is some(place) {
         place < kept.size

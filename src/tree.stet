@@ -62,6 +62,7 @@ spec fn outcome_count(grammar: Grammar, hop: Hop, least_energy: Int) -> Int {
 }
 
 // The hop that the outcome at `index` of the parent's rule makes, before it's joined to a tree.
+// Only claims call this.
 fn outcome_of(grammar: Grammar, parent: Hop, index: Int) -> Hop? {
   rule = try grammar.rules.get(parent.stone.rule)
   skip(parent, try rule.outcomes.get(index), index, grammar.wobble)
@@ -178,6 +179,7 @@ fn grow_above(grammar: Grammar, first: Hop, least_energy: Int, limit: HopLimit) 
       if hop.parent is some(before) { before < at }
     }
 
+    // The hops that aren't done yet hold all the rest of the tree.
     invariant whole_size == at + forest_size(grammar, hops[at..], least_energy)
 
     parent = hops[at]
@@ -185,16 +187,11 @@ fn grow_above(grammar: Grammar, first: Hop, least_energy: Int, limit: HopLimit) 
       for index, outcome in grammar.rules[parent.stone.rule].outcomes {
         invariant at < hops.size and identical(hops[at], parent)
         invariant identical(hops[0], first) and have_branched(grammar, hops, at, least_energy)
-        invariant every hop in hops {
-          if hop.parent is some(before) { before <= at }
-        }
-
         invariant has_outcomes(grammar, hops, at, index)
         invariant whole_size + branches_size(grammar, parent, index, least_energy)
           == at + forest_size(grammar, hops[at..], least_energy)
 
         child = skip(parent, outcome, index, grammar.wobble)
-        prove forest_size(grammar, hops[at + 1..], least_energy) >= hops.size - at - 1
         prove branches_size(grammar, parent, index, least_energy)
           < branches_size(grammar, parent, index + 1, least_energy)
         prove branches_size(grammar, parent, index + 1, least_energy)

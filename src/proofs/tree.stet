@@ -9,19 +9,6 @@ spec fn forest_size(grammar: Grammar, hops: [Hop], least_energy: Int) -> Int {
 proof fn joining_keeps_size(grammar: Grammar, hop: Hop, parent: Size, least_energy: Int) {
   claim tree_size(grammar, Hop { ..hop, parent }, least_energy)
     == tree_size(grammar, hop, least_energy)
-
-  parent_is_ignored(grammar, hop, parent, outcome_count(grammar, hop, least_energy), least_energy)
-}
-
-proof fn parent_is_ignored(
-  grammar: Grammar,
-  hop: Hop,
-  parent: Size,
-  count: Int,
-  least_energy: Int,
-) {
-  claim branches_size(grammar, Hop { ..hop, parent }, count, least_energy)
-    == branches_size(grammar, hop, count, least_energy)
 }
 
 // This is what makes a binary search right.
