@@ -21,6 +21,11 @@ test "spin curls a hop, and its children too" {
   expect touches(hops) == [(0, 1000), (250, 1433), (500, 1433)]
 }
 
+test "the throw's spin curls the hops after it, and not its own touch" {
+  hops = grow(grammar.parse("spin left 60\nwobble 0\na -> b 50%\nb -> sinks"), 1, 9)
+  expect touches(hops) == [(0, 1000), (-433, 1250)]
+}
+
 test "mirror swaps left and right in the rules that follow, and a second one swaps them back" {
   hops =
     steady("a -> b 50% left 90 mirror\nb -> c 50% left 90 mirror\nc -> d 50% left 90\nd -> sinks")
