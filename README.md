@@ -45,15 +45,38 @@ up to N% more energy. starters/ has three full examples.
 
 Proved, for any rules and seed, whenever a tree is grown without a panic:
 - Every hop has less energy than its parent, and growth ends, with no more hops than `--hops`.
+- A stone that skips on becomes every outcome of its rule, once each, and nothing else. Each new hop
+  keeps its outcome's share of the energy, less what the wobble may take, and follows the rule that
+  the outcome names.
+- A stone sinks only if its rule says so, if it's in the shallows, or if it's under the film's one
+  sinking energy. That's 1% of the throw's, or else the lowest that keeps the tree within `--hops`.
 - Exactly one hop reaches the far bank, and no hop follows it. The others end between the banks.
+- The hop that lands is the first of those that went farthest. The landing removes only the hops
+  that would have come after it, and leaves the rest as they grew.
+  The removed hops still count toward `--hops`.
 - The hops that are chosen to be bright are an unbroken chain from the throw to that landing.
 - The number of hops that a frame is to show along each branch never falls, and in the last small
   frame it covers every branch.
 
+Proved of every run:
+- Nothing is saved until the rules have been read without a mistake, and only saving changes a file.
+
+The compiler also checks that reading rules, writing them from a seed, growing and drawing use no
+clock, file or fresh randomness. So the same rules and options repeat their film.
+
+The proofs about hops stop at the list of them. They don't say which way a hop goes or how far, and
+so not which ones reach the shallows, and they say nothing of the picture.
+
 Only tested:
-- All of the drawing. That includes that growth stays in place from frame to frame, that every
-  sinking has a blossom, and that the bright line and the banks are drawn where they belong.
-- That a stone that skips on becomes every outcome of its rule, and where those hops go.
-- Reading rules, the rules that seeds write, that a seed repeats its film, and that a failed run
-  leaves files as they were.
+- Where hops go: their lengths, and the veer, spin, drift, mirror and wobble.
+- All of the drawing. src/audience.tests reads the finished SVG of generated films, of up to 150
+  hops. It checks that nothing shifts between frames, that the throw starts at the figure, that each
+  ghost and the bright line follow their hops in a paint that shows, that every sinking has a
+  blossom, that one touch is on the far bank and the rest on water, and that the captions are true.
+- That the ghosts show through the grain and the dark corners. test/pixels.py has Chromium paint the
+  three starters, and is skipped if there's no Chromium.
+- Reading rules, a mistake's line, the rules that seeds write, and that the options reach the film.
+- That a failed save leaves the old file.
 - That no input causes a panic. Indexes and arithmetic are checked as the program runs.
+
+Checked as the program runs, and tested: that `--out` isn't the file of rules.
