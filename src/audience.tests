@@ -191,8 +191,7 @@ test "each ghost is drawn where its hop went, and blossoms if it sank" (any: Any
     // The threads of a bundle lie side by side, about as far to the left as to the right.
     spread = if ghost.threads.size == 1 { 0.0 } else { F64(ghost.threads.size + 1) }
     for thread in ghost.threads { expect_flight(thread.points, river, at, spread) }
-    core = List.filled_by(4, point => middle(ghost.threads.map(thread => thread.points[point])))
-    expect_flight(core, river, at, min(spread, 2.25))
+    expect_flight(ghost.core(), river, at, min(spread, 2.25))
 
     expect ghost.rings.size == if is_tip(river, at, river.hops.size) { 3 } else { 1 }
     for ring in ghost.rings {
@@ -319,4 +318,66 @@ test "the banks leave every ghost on the water, however wide or narrow the river
   )
   seed = each(1, 2, 3)
   expect_one_landing(River(grammar.parse(rules), seed, 1000), seed)
+}
+
+// Spots all along a curve of four points.
+fn along(curve: [Spot]) -> List<Spot> {
+  List.filled_by(17, step => {
+    (gone, left) = (F64(step) / 16, 1 - F64(step) / 16)
+    pulls = [left.powi(3), 3 * left.powi(2) * gone, 3 * left * gone.powi(2), gone.powi(3)]
+    var spot = Spot { x: 0, y: 0 }
+    for at, pull in pulls { spot = spot.moved(pull * curve[at].x, pull * curve[at].y) }
+    spot
+  })
+}
+
+// The curve down the middle of a ghost's threads.
+fn Ghost.core(self) -> List<Spot> {
+  List.filled_by(4, point => middle(@threads.map(thread => thread.points[point])))
+}
+
+fn expect_flights_over_water(scene: Scene) {
+  ground = scene.ground()
+  bright = scene.part("crossing")[0].points
+  curves = scene.ghosts().map(ghost => ghost.core()) + bright.chunks(4).map(curve => copy curve)
+  for curve in curves {
+    // Only the throw starts on land, and a bundle's middle is a little uncertain.
+    is_throw = curve[0].distance(bright[0]) < 3 and curve[3].distance(bright[3]) < 3
+    for spot in along(curve) {
+      expect 0 < spot.x < 1400
+      expect (is_throw and 212 < spot.y < 225)
+        or color_at(ground, spot.moved(0, -rounding)) == water
+    }
+  }
+}
+
+test "a hop that curls hard stays over the water, and in the frame" {
+  rules = each(
+    "a -> b 83% left 180, c 30%\nb -> c 99% spin left 180",
+    "a -> c 99% spin left 178",
+    "a -> c 99% spin left 178, c 99% spin right 178",
+    "a -> b 99% left 90, b 99% right 90 mirror\nb -> c 99% spin left 180",
+  )
+  river = River(grammar.parse("spin left 0\nwobble 0\n{rules}\nc -> sinks"), 1, 9)
+  expect_flights_over_water(watch(river, 1)[6])
+}
+
+// A bundle's outer threads and a blossom's rings may pass the shore, but only under the land.
+fn expect_nothing_on_land(scene: Scene) {
+  first_ghost = scene.marks.find_where(mark => mark.ids.contains("growth")) else return
+  cover = Scene { marks: scene.marks[first_ghost..], caption: "" }.ground()
+  ground = scene.ground()
+  for mark in scene.part("growth") {
+    for spot in if mark.shape == "path" { along(mark.points) } else { mark.points } {
+      if spot.y < 225 or spot.y > 945 {
+        expect color_at(cover, spot) != "none" or color_at(ground, spot) == water
+      }
+    }
+  }
+}
+
+test "a thick trunk that leaves sideways doesn't show above the thrower's bank" {
+  rules = grammar.parse("spin left 180\na -> a 70% spin left 0, a 70% spin left 0")
+  river = River(rules, 1, 1100)
+  expect_nothing_on_land(watch(river, 1)[6])
 }
