@@ -2,7 +2,7 @@
 // camera or the drawing code where anything is.
 import ./camera { Spot }
 import ./film
-import ./grammar
+import ./grammar { Degrees, Grammar, Outcome, Rule }
 import ./river { River }
 import ./samples { AnyGrammar, SmallLimit }
 import ./seeded
@@ -380,4 +380,23 @@ test "a thick trunk that leaves sideways doesn't show above the thrower's bank" 
   rules = grammar.parse("spin left 180\na -> a 70% spin left 0, a 70% spin left 0")
   river = River(rules, 1, 1100)
   expect_nothing_on_land(watch(river, 1)[6])
+}
+
+type LongShare = Int where 60 <= it <= 99
+
+// An outcome that goes far, and may curl as hard as the rules allow.
+data Swoop { keeps: LongShare, veer: Degrees, spin: Degrees }
+
+test "every flight is over the water, and nothing grows on the land" (
+  swoops: [Swoop; 2],
+  spin: Degrees,
+  seed: Int,
+  limit: SmallLimit,
+) {
+  outcomes =
+    swoops.map(hop => Outcome { rule: 0, keeps: hop.keeps, veer: hop.veer, spin: hop.spin })
+  rules = Grammar { title: none, spin, wobble: 4, rules: [Rule { outcomes }] }
+  scene = watch(River(rules, seed, limit), seed)[6]
+  expect_flights_over_water(scene)
+  expect_nothing_on_land(scene)
 }
