@@ -26,6 +26,7 @@
 - Nothing grows from the landing. So a grammar whose every skip turns for home crosses in one hop.
 - The far bank reaches out to the landing and falls back on both sides.
 - The thrower's bank juts out less on a wide river, so that it never covers the shallows.
+- A hop that would swing over a bank or out of the frame is drawn flatter. Its touches don't move.
 - The hop that lands is held back until the large frame.
 - There are always six small frames and three cards. A tree of under five hops' depth is whole
   before the last small frame, and the remaining ones repeat it.

@@ -72,7 +72,8 @@ Only tested:
 - All of the drawing. src/audience.tests reads the finished SVG of generated films, of up to 150
   hops. It checks that nothing shifts between frames, that the throw starts at the figure, that each
   ghost and the bright line follow their hops in a paint that shows, that every sinking has a
-  blossom, that one touch is on the far bank and the rest on water, and that the captions are true.
+  blossom, that one touch is on the far bank and the rest on water, that every flight stays over the
+  water and nothing grows on land, and that the captions are true.
 - That the ghosts show through the grain and the dark corners. test/pixels.py has Chromium paint the
   three starters, and is skipped if there's no Chromium.
 - Reading rules, a mistake's line, the rules that seeds write, and that the options reach the film.

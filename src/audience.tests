@@ -133,11 +133,27 @@ fn Chart.takeoff(self, river: River, at: Size) -> Spot {
   if river.hops[at].parent is some(parent) { @spot(river.hops[parent].end) } else { @start }
 }
 
+fn Chart.ahead(self, from: Spot, heading: F64, distance: F64) -> Spot {
+  angle = (@x_scale * heading.to_radians().sin()).atan2(@y_scale * heading.to_radians().cos())
+  from.moved(distance * angle.sin(), distance * angle.cos())
+}
+
 // Whether the way from `from` to `to` is along `heading`, and at least `distance` long.
 fn Chart.leads(self, from: Spot, to: Spot, heading: F64, distance: F64) -> Bool {
-  angle = (@x_scale * heading.to_radians().sin()).atan2(@y_scale * heading.to_radians().cos())
-  length = max(from.distance(to), distance)
-  from.moved(length * angle.sin(), length * angle.cos()).distance(to) < 3 * rounding
+  @ahead(from, heading, max(from.distance(to), distance)).distance(to) < 3 * rounding
+}
+
+// How far a curve has to keep to its heading from a touch. That's a quarter of the hop's length, or
+// as much of that as is over open water.
+fn Chart.lead(self, touch: Spot, heading: F64, length: F64) -> F64 {
+  shallows = @spot(Point { x: 0, y: 150_000 }).y
+  for sixteenths in reverse 1..=4 {
+    distance = length * F64(sixteenths) / 16
+    spot = @ahead(touch, heading, distance)
+    if 40 <= spot.x <= 1360 and min(shallows, touch.y) <= spot.y <= 945 { return distance }
+  }
+
+  0
 }
 
 // Expects a curve's four points to follow the hop, from no more than `spread` to one side.
@@ -147,8 +163,10 @@ fn expect_flight(curve: [Spot], river: River, at: Size, spread: F64) {
   (start, end) = (chart.takeoff(river, at), chart.spot(hop.end))
   expect curve.size == 4
   expect curve[0].distance(start) < spread + rounding and curve[3].distance(end) < spread + rounding
-  expect chart.leads(curve[0], curve[1], hop.start_heading, start.distance(end) / 4)
-  expect chart.leads(curve[2], curve[3], hop.end_heading, start.distance(end) / 4)
+
+  (onward, back, length) = (hop.start_heading, hop.end_heading + 180, start.distance(end))
+  expect chart.leads(curve[0], curve[1], onward, chart.lead(start, onward, length))
+  expect chart.leads(curve[3], curve[2], back, chart.lead(end, back, length))
 }
 
 // The drawing of one hop, which is its threads and then the rings where it came down.

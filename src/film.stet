@@ -12,7 +12,6 @@ import ./reel
 import ./river { River }
 import ./scenery { Pose }
 import ./stock { Frame }
-import ./tree { Point, shallows }
 
 const title = "Every Way the Stone Went"
 
@@ -20,12 +19,16 @@ pub fn svg(river: River, subtitle: Text?, seed: Int) -> Text uses nothing {
   camera = Camera(river)
   cuts = reel.cuts(river)
   var rng = random.new(seed)
+
+  // Only the water is behind the tree, so nothing of the tree can show on land or in the sky.
+  horizon = scenery.horizon(camera.thrower, edit rng)
   shared: Html = """
     {ghosts.marks}{scenery.paints}{scenery.figure_parts}{cards.border()}
-    <g id="backdrop">{scenery.backdrop(camera.thrower, edit rng)}</g>
+    <g id="backdrop">{scenery.water(edit rng)}</g>
     <g id="foreground">
+    {horizon}
     {scenery.wavelets(edit rng)}
-    {scenery.near_bank(camera.spot(Point { x: 0, y: shallows }).y, edit rng)}
+    {scenery.near_bank(camera.shallows_edge(), edit rng)}
     {scenery.far_bank(camera.spot(river.hops[river.winner].end), edit rng)}
     </g>
     {growth(river, camera, cuts)}

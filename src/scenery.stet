@@ -21,13 +21,18 @@ pub const paints: Html = """
   </radialGradient>
   """
 
-// Everything behind the tree, for a figure who stands at `thrower`.
-pub fn backdrop(thrower: Spot, edit rng: random.Rng) -> Html {
+// The sky and the hills, for a figure who stands at `thrower`.
+pub fn horizon(thrower: Spot, edit rng: random.Rng) -> Html {
   """
     <rect width="{frame_width}" height="{near_shore}" fill="url(#sky)"/>
     {moon_and_clouds(thrower, edit rng)}
     <path d="{ridge(166, 20, edit rng)}" fill="#a3a9ac"/>
     <path d="{ridge(186, 10, edit rng)}" fill="#798084"/>
+    """
+}
+
+pub fn water(edit rng: random.Rng) -> Html {
+  """
     <rect y="{near_shore}" width="{frame_width}" height="{frame_height - near_shore}" fill="url(#water)"/>
     {ripples(edit rng)}
     """
