@@ -39,6 +39,10 @@ cmp original expected
 cat fork | expect_exit 0 "$PROGRAM" - --hops 20 -o piped
 cmp piped expected
 
+# An --out that can't be written is no fault of the rules.
+ln -s loop loop
+expect_exit 3 "$PROGRAM" fork -o loop
+
 expect_exit 2 "$PROGRAM" missing
 expect_text err 'no such file or folder'
 
