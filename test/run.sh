@@ -39,9 +39,14 @@ cmp original expected
 cat fork | expect_exit 0 "$PROGRAM" - --hops 20 -o piped
 cmp piped expected
 
-# An --out that can't be written is no fault of the rules.
+# An --out that can't be written has one exit code, wherever the rules come from.
 ln -s loop loop
-expect_exit 3 "$PROGRAM" fork -o loop
+for unwritable in loop . nowhere/film fork/film "$(printf '%0300d' 0)"; do
+  for rules in fork - --seed=2 --tree=elm; do
+    expect_exit 3 "$PROGRAM" "$rules" --hops 20 -o "$unwritable" < fork
+  done
+  cat fork | expect_exit 3 "$PROGRAM" - --hops 20 -o "$unwritable"
+done
 
 expect_exit 2 "$PROGRAM" missing
 expect_text err 'no such file or folder'
