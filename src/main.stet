@@ -26,50 +26,67 @@ Options is cli.Cli {
 // The ways that a run can fail. Each one holds the message for the user.
 type Failure = bad_rules(Text) | bad_input(Text) | write_failed(Text)
 
-// Fails if saving to `out` would replace the file that the bytes come from.
-fn read_unless_output(source: Path?, out: Path?) -> List<u8> {
-  refusal = Failure.bad_input("--out would overwrite the rules")
-  if out is some(target) {
-    if source is some(path) {
-      if io.is_same_file(path, target) { fail refusal }
-    } else if io.open_stdin() is some(redirected) {
-      if io.stat(target) is some(existing) and existing.is_same_file(redirected.stat()) {
-        fail refusal
-      }
+// A pipe hides the file that its rules came from.
+type Origin = program | file(system.Stat) | unknown
 
-      return redirected.read_all()
-    }
+data Source { text: Text, origin: Origin }
+
+fn read_bytes(file: cli.FileOrDash) -> (List<u8>, Origin) {
+  if file.path() is some(path) {
+    reader = io.reader(path)
+    return (reader.read_all(), origin_of(io.stat(path)))
   }
 
-  reader = io.reader_or_stdin(source)
-  reader.read_all()
+  redirected = io.open_stdin() else return (io.read_stdin(), :unknown)
+  (redirected.read_all(), origin_of(redirected.stat()))
 }
 
-fn read_rules(file: cli.FileOrDash, out: cli.File?) -> Text {
-  bytes = read_unless_output(file.path(), out?.path()) catch io.Error(e) {
-    fail Failure.bad_input("{e}")
+fn origin_of(stat: system.Stat?) -> Origin {
+  if stat is some(known) and known.kind is :file { :file(known) } else { :unknown }
+}
+
+fn read_rules(file: cli.FileOrDash) -> Source {
+  (bytes, origin) = read_bytes(file) catch e { fail Failure.bad_input("{e}") }
+  text = grammar.decode(bytes) catch mistake { fail Failure.bad_rules(mistake.describe()) }
+  Source { text, origin }
+}
+
+fn chosen_rules(options: Options) -> Source {
+  if options.rules is some(file) { return read_rules(file) }
+  text: Text = if options.tree is some(starter) {
+    starters.rules(starter)
+  } else {
+    seeded.rules(options.seed)
   }
 
-  grammar.decode(bytes) catch mistake { fail Failure.bad_rules(mistake.describe()) }
+  Source { text, origin: :program }
 }
 
-fn chosen_rules(options: Options) -> Text {
-  if options.rules is some(file) { return read_rules(file, options.out) }
-  if options.tree is some(starter) { starters.rules(starter) } else { seeded.rules(options.seed) }
+// Whether saving to `path` would replace these rules.
+fn Source.is_at(self, path: Path) -> Bool {
+  match @origin {
+    :file(file) => io.stat(path) is some(existing) and existing.is_same_file(file)
+    :program | :unknown => false
+  }
 }
 
 // Nothing is saved or printed until the chosen rules have been read without a mistake.
 claim before io.save_or_print(_, _) {
-  any chosen_rules(_) returned source { grammar.parse(source) returned _ }
+  any chosen_rules(_) returned source { grammar.parse(source.text) returned _ }
 }
 
 claim never uses files except [files.read, io.save_or_print]
 
 fn run(options: Options) {
   source = chosen_rules(options)
-  rules = grammar.parse(source) catch mistake { fail Failure.bad_rules(mistake.describe()) }
+  rules = grammar.parse(source.text) catch mistake { fail Failure.bad_rules(mistake.describe()) }
+  if options.out is some(out) {
+    overwrites = source.is_at(out.path()) catch e { fail Failure.write_failed("{e}") }
+    if overwrites { fail Failure.bad_input("--out would overwrite the rules") }
+  }
+
   output = if options.print_rules {
-    source
+    source.text
   } else {
     film.svg(River(rules, options.seed, options.hops), rules.title, options.seed)
   }
