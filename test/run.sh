@@ -28,6 +28,7 @@ ln -s fork link
 expect_exit 2 "$PROGRAM" fork -o link
 expect_exit 2 "$PROGRAM" - -o fork < fork
 expect_text err 'would overwrite the rules'
+cat fork | expect_exit 2 "$PROGRAM" - -o fork
 cmp fork original
 
 # Any other file can be written, whether it's new or not.
