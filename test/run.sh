@@ -22,13 +22,22 @@ echo 'a -> a 70% left 20, a 60% right 30' > fork
 expect_exit 0 "$PROGRAM" fork
 expect_text out '</svg>'
 
-# The rules are safe from --out under any name, and when they come as standard input.
+# The rules are safe from --out, under any name and however they arrive.
 cp fork original
 ln -s fork link
-expect_exit 2 "$PROGRAM" fork -o link
-expect_exit 2 "$PROGRAM" - -o fork < fork
-expect_text err 'would overwrite the rules'
-cat fork | expect_exit 2 "$PROGRAM" - -o fork
+ln fork twin
+for name in fork ./fork link twin; do
+  for way in '"$0" fork -o $1' '"$0" link -o $1' '"$0" - -o $1 < fork' '"$0" - -o $1 0<> fork' \
+    '"$0" /dev/stdin -o $1 < fork' 'cat fork | "$0" - -o $1' 'cat fork | "$0" /dev/stdin -o $1'
+  do
+    expect_exit 2 sh -c "$way" "$PROGRAM" "$name"
+    expect_text err 'would overwrite the rules'
+    cmp "$name" original
+  done
+done
+
+# Printing the rules over themselves loses nothing.
+cat original | expect_exit 0 "$PROGRAM" - --print-rules -o fork
 cmp fork original
 
 # Any other file can be written, whether it's new or not.
@@ -39,6 +48,9 @@ expect_exit 0 "$PROGRAM" - --hops 20 -o original < fork
 cmp original expected
 cat fork | expect_exit 0 "$PROGRAM" - --hops 20 -o piped
 cmp piped expected
+tr 7 8 < fork > similar
+cat fork | expect_exit 0 "$PROGRAM" - --hops 20 -o similar
+cmp similar expected
 
 # An --out that can't be written has one exit code, wherever the rules come from.
 ln -s loop loop
