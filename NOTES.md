@@ -33,5 +33,5 @@
 - Distances along the bank are drawn 1.25 times as long, or less if the tree wouldn't fit.
 - In rules, `#` starts a comment and any line with `->` is a rule, so a title can have neither.
 - A skip with no rule, and a rule, setting or word that's given twice, are mistakes.
-- `--out` is refused if it names the file of rules, even one that comes by `<`. Rules that come
-  through a pipe can't be traced to their file.
+- A film isn't saved over its own file of rules. Rules that come through a pipe can't be traced to
+  their file, so then `--out` is refused if it holds exactly the same text.

@@ -80,4 +80,5 @@ Only tested:
 - That a failed save leaves the old file.
 - That no input causes a panic. Indexes and arithmetic are checked as the program runs.
 
-Checked as the program runs, and tested: that `--out` isn't the file of rules.
+Checked as the program runs, and tested: that a film isn't saved over its own file of rules. That
+can't be told if the rules were changed on their way through a pipe.

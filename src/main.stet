@@ -62,11 +62,15 @@ fn chosen_rules(options: Options) -> Source {
   Source { text, origin: :program }
 }
 
-// Whether saving to `path` would replace these rules.
+// Whether saving to `path` would replace these rules. If their origin is unknown, any file that
+// holds just the same text may be it.
 fn Source.is_at(self, path: Path) -> Bool {
+  existing = io.stat(path) else return false
   match @origin {
-    :file(file) => io.stat(path) is some(existing) and existing.is_same_file(file)
-    :program | :unknown => false
+    :program => false
+    :file(file) => existing.is_same_file(file)
+    :unknown =>
+      existing.kind is :file and existing.size == @text.size and io.read(path) == @text.bytes
   }
 }
 
@@ -80,7 +84,7 @@ claim never uses files except [files.read, io.save_or_print]
 fn run(options: Options) {
   source = chosen_rules(options)
   rules = grammar.parse(source.text) catch mistake { fail Failure.bad_rules(mistake.describe()) }
-  if options.out is some(out) {
+  if options.out is some(out) and not options.print_rules {
     overwrites = source.is_at(out.path()) catch e { fail Failure.write_failed("{e}") }
     if overwrites { fail Failure.bad_input("--out would overwrite the rules") }
   }
