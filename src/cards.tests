@@ -10,3 +10,24 @@ test "a long line is set smaller, and a short one isn't" {
   expect line("x".repeat(96), 0, 72, :italic).text().contains("font-size=\"20\"")
   expect line("The Elm", 0, 72, :italic).text().contains("font-size=\"72\"")
 }
+
+// The widths of the printable ASCII characters, from the space on, in hundredths of the font's
+// size. Chromium measured them in Liberation Serif Italic.
+const measured: List<Int> = [
+  25, 33, 42, 50, 50, 83, 78, 21, 33, 33, 50, 67, 25, 33, 25, 28, 50, 50, 50, 50, 50, 50, 50, 50,
+  50, 50, 33, 33, 67, 67, 67, 50, 92, 61, 61, 67, 72, 61, 61, 72, 72, 33, 44, 67, 56, 83, 67, 72,
+  61, 72, 61, 50, 56, 72, 61, 83, 61, 56, 56, 39, 28, 39, 42, 50, 33, 50, 50, 44, 50, 44, 28, 50,
+  50, 28, 28, 44, 28, 72, 50, 50, 50, 50, 39, 39, 28, 50, 44, 67, 44, 44, 39, 40, 27, 40, 54,
+]
+
+// The ornaments begin just over 500 from the middle of the card.
+fn expect_clear_of_ornaments(title: Str) {
+  byline = opening(title, 1).text().cut_text("\" font-style=\"italic\">or, ").0
+  size = byline.cut_last('"').1?.to_float() else panic("the title has no size")
+  hundredths = "or, {title}".bytes.sum(letter => measured[letter - ' '])
+  expect size * F64(hundredths) / 100 < 1000
+}
+
+test "a title in capitals stays clear of the ornaments" {
+  expect_clear_of_ornaments("THE GREAT WEEPING WILLOW")
+}
