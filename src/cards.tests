@@ -31,3 +31,16 @@ fn expect_clear_of_ornaments(title: Str) {
 test "a title in capitals stays clear of the ornaments" {
   expect_clear_of_ornaments("THE GREAT WEEPING WILLOW")
 }
+
+type Printable = u8 where ' ' <= it <= '~'
+type Repeats = Int where 1 <= it <= 40
+
+test "any title stays clear of the ornaments" (letters: [Printable; 3], repeats: Repeats) {
+  var word = ""
+  for letter in letters { word.push(letter) }
+  expect_clear_of_ornaments(word.repeat(repeats))
+}
+
+test "no character is wider than a card allows for" {
+  expect_clear_of_ornaments("{Char(u8(each(32..=126)))}".repeat(80))
+}
