@@ -31,6 +31,7 @@
 - There are always six small frames and three cards. A tree of under five hops' depth is whole
   before the last small frame, and the remaining ones repeat it.
 - Distances along the bank are drawn 1.25 times as long, or less if the tree wouldn't fit.
+- A long title is set smaller, and never wrapped or cut.
 - In rules, `#` starts a comment and any line with `->` is a rule, so a title can have neither.
 - A skip with no rule, and a rule, setting or word that's given twice, are mistakes.
 - A film isn't saved over its own file of rules. Rules that come through a pipe can't be traced to

@@ -76,6 +76,7 @@ Only tested:
   water and nothing grows on land, and that the captions are true.
 - That the ghosts show through the grain and the dark corners. test/pixels.py has Chromium paint the
   three starters, and is skipped if there's no Chromium.
+- That an ASCII title fits its card, in Liberation Serif. Other fonts and characters are estimated.
 - Reading rules, a mistake's line, the rules that seeds write, and that the options reach the film.
 - That a failed save leaves the old file.
 - That no input causes a panic. Indexes and arithmetic are checked as the program runs.

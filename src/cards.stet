@@ -43,12 +43,24 @@ type Slope = upright | italic
 
 // A centered line of text, which is set smaller if it wouldn't fit inside the border.
 fn line(text: Str, baseline: Int, size: F64, slope: Slope) -> Html {
-  // A Latin letter is about half as wide as its size, and others may be square.
-  breadth = F64(unicode.grapheme_count(text)) * if text.is_ascii() { 0.5 } else { 1.0 }
+  var breadth = 0.0
+  for character in unicode.graphemes(text) { breadth += room_for(character.char_list()[0]) }
   style = if slope is :italic { "italic" } else { "normal" }
   """
     <text x="{frame_width / 2}" y="{baseline}" font-size="{tenths(min(size, line_room / breadth))}" font-style="{style}">{text}</text>
     """
+}
+
+// The most that a character is likely to take up, as a share of its size. The viewer picks the
+// font.
+fn room_for(character: Char) -> F64 {
+  match character {
+    ' ' => 0.25
+    'M' | 'W' | '@' | '%' | '&' => 1
+    'A'..='Z' | 'm' | 'w' | '+' | '<'..='>' | '~' => 0.75
+    '!'..='~' => 0.5
+    else => if unicode.is_letter(character) { 1 } else { 1.25 }  // An emoji is wider than square.
+  }
 }
 
 fn card(lines: [Html]) -> Html {
