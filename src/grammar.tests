@@ -58,6 +58,11 @@ test "each mistake is reported with its line and word" {
   expect refusal("a -> a 5% a 6%") == (1, :unknown_word, "a")
 }
 
+test "a comma that's left out before a skip named veer is reported as that" {
+  rules = "leap -> veer 62% left 35 veer 55% right 42\nveer -> sinks"
+  expect refusal(rules) == (1, :unknown_word, "veer")
+}
+
 test "bytes that aren't UTF-8 are reported with their line" {
   good = "title Öl\r\n\na -> sinks # "
   expect decode(good) == good
