@@ -63,6 +63,16 @@ test "a comma that's left out before a skip named veer is reported as that" {
   expect refusal(rules) == (1, :unknown_word, "veer")
 }
 
+test "a word that an outcome doesn't know is reported as that, whatever came before it" (
+  word: Text,
+) {
+  before = each("", "left 1", "right 1", "spin left 1", "drift 1%", "mirror")
+  is_plain = not word.is_empty() and word.bytes.all(letter => letter.is_letter())
+  if is_plain and word is not "left" | "right" | "spin" | "drift" | "mirror" {
+    expect refusal("a -> a 5% {before} {word}") == (1, :unknown_word, word)
+  }
+}
+
 test "bytes that aren't UTF-8 are reported with their line" {
   good = "title Öl\r\n\na -> sinks # "
   expect decode(good) == good
