@@ -130,7 +130,7 @@ fn Line.outcome(self, words: [Str], names: Map<Text, Size>) -> Outcome {
   var outcome = Outcome { rule, keeps }, given = Set<Text>(), at = 2
   while at < words.size {
     word = words[at]
-    subject = if word is "left" | "right" { "veer" } else { word }
+    subject = if word == "right" { "left" } else { word }  // A hop veers only one way.
     if given.has(subject) { fail @mistake(:repeated, word) }
     given.add(subject)
     match words[at..] {
