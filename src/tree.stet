@@ -113,9 +113,10 @@ spec fn branches_size(grammar: Grammar, hop: Hop, count: Int, least_energy: Int)
   earlier
 }
 
-// With any sinking energy below `least_energy`, the tree would have more than `limit` hops.
+// With any sinking energy from 1% of the throw's up to `least_energy`, the tree would have more
+// than `limit` hops.
 spec fn overflows_below(grammar: Grammar, first: Hop, least_energy: Int, limit: Int) -> Bool {
-  every lower in faintest_energy..least_energy { tree_size(grammar, first, lower) > limit }
+  every lower in throw_energy / 100..least_energy { tree_size(grammar, first, lower) > limit }
 }
 
 // Returns the fullest tree that has at most `limit` hops.
@@ -128,7 +129,7 @@ pub fn grow(grammar: Grammar, seed: Int, limit: HopLimit) -> List<Hop> {
   claim result[0].end == Point { x: 0, y: throw_energy }
 
   // No possibility is left out, and no stone sinks sooner than the limit demands.
-  claim any least_energy in faintest_energy..=throw_energy + 1 {
+  claim any least_energy in throw_energy / 100..=throw_energy + 1 {
     have_branched(grammar, result, result.size, least_energy)
       and overflows_below(grammar, result[0], least_energy, limit)
   }
