@@ -81,6 +81,10 @@ claim before io.save_or_print(_, _) {
 
 claim never uses files except [files.read, io.save_or_print]
 
+// Neither the time nor chance has a say in a film.
+claim never uses Clock except [io.save_or_print]
+claim never uses Random except [io.save_or_print]
+
 fn run(options: Options) {
   source = chosen_rules(options)
   rules = grammar.parse(source.text) catch mistake { fail Failure.bad_rules(mistake.describe()) }
