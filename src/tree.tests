@@ -1,3 +1,4 @@
+import ./grammar { Degrees }
 import ./samples { AnyGrammar, SmallLimit }
 
 // Grows rules with no wobble, and with no spin unless an outcome has one.
@@ -90,6 +91,48 @@ test "a hop strays from its veer by no more than the wobble" (
   first = throw(any.grammar(), seed)
   turn = skip(first, outcome, 0, any.wobble).start_heading - first.end_heading
   expect (turn - F64(outcome.veer)).to_radians().cos() >= F64(any.wobble).to_radians().cos() - 1e-9
+}
+
+// Follows one journey by README.md's table of words, keeping its own note of spin and mirroring.
+test "each word of an outcome does what the README says" (spin: Degrees, journey: List<Outcome>) {
+  var parent = throw(Grammar { title: none, spin, wobble: 0, rules: [] }, 1)
+  var curl = spin, right = 1
+  for outcome in journey {
+    if parent.end.y <= shallows { break }
+    hop = skip(parent, outcome, 0, 0)
+    if outcome.spin is some(degrees) { curl = right * degrees }
+    leaving = (parent.end_heading + F64(right * outcome.veer)).to_radians()
+    expect (hop.start_heading.to_radians() - leaving).cos().is_near(1, 1e-12)
+
+    // A stone that's heading straight out may turn for home either way.
+    drift = hop.end_heading - hop.start_heading - F64(curl)
+    way_home = (-leaving.cos()).acos().to_degrees()
+    expect drift.abs().is_near(way_home * F64(outcome.drift) / 100, 1e-4)
+    expect drift * leaving.sin() > -1e-6
+
+    // An arc's chord points midway between its ends, and a hop that falls short stays on it.
+    chord = ((hop.start_heading + hop.end_heading) / 2).to_radians()
+    to_shallows = F64(parent.end.y - shallows) / -chord.cos()
+    length = if to_shallows > 0 { min(F64(hop.energy), to_shallows) } else { F64(hop.energy) }
+    (across, out) = (F64(hop.end.x - parent.end.x), F64(hop.end.y - parent.end.y))
+    expect out.is_near(length * chord.cos(), 2)
+    expect (across * chord.cos() - out * chord.sin()).abs() < 3
+    expect across.hypot(out) <= F64(hop.energy + 1)
+
+    if outcome.mirrors { right = -right }
+    parent = hop
+  }
+}
+
+test "the wobble strays to both sides, and takes from none to all of its share" {
+  rules = grammar.parse("spin left 0\nwobble 10\na -> b 50%, b 50%\nb -> sinks")
+  pairs = List.filled_by(200, seed => copy grow(rules, seed, 3)[1..])
+  expect pairs.all(pair => pair[0].start_heading != pair[1].start_heading)
+
+  hops = pairs.map(pair => pair[0])
+  expect hops.any(hop => hop.start_heading < -9) and hops.any(hop => hop.start_heading > 9)
+  expect Set.of(hops.map(hop => Int(hop.energy)))
+    == Set.of(List.filled_by(11, lost => 500_000 - 5000 * lost))
 }
 
 test "the seed decides the wobble" {
