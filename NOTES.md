@@ -7,6 +7,17 @@
 - **How weak is a stone that sinks?** The spec doesn't say, and with a fixed answer a generous
   grammar would come to rest only after more hops than any file could hold. So each film has one
   sinking energy, which is the lowest that keeps its tree within `--hops`.
+- **What if the farthest touch isn't a tip?** It lands, and nothing grows from it. So a grammar whose
+  every skip turns for home, like `a -> a 80% left 30 drift 100%, a 80% right 30 drift 100%`, has no
+  ghosts at all. Such a tree could be kept if only a tip might land, on a spit that reaches out to it.
+- **Should a dense crown be thinned?** Ghosts that overlap add up. Where thousands sink together,
+  their rings merge into a pale sheet, and at 200,000 hops the bright throw is hard to follow across
+  it. The ghosts could fade as they crowd, or the bright line could have a dark edge.
+- **May a film replace other rules?** Only its own are protected. `stone --tree elm -o mine.rules`
+  replaces that file, and so does `sed s/70/80/ mine.rules | stone - -o mine.rules`. Refusing any
+  `--out` that reads as rules would stop both.
+- **Should `mirror` reverse a spin that the stone already has?** It doesn't, so the two halves of a
+  mirrored fork curl the same way until a rule gives a new spin.
 
 ## Rules that must always hold
 1. Every hop has less energy than the hop before it, so any grammar comes to rest.
@@ -23,7 +34,6 @@
   out 15% as far as the throw. It's the only hop that's shorter than its energy.
 - The touch that's farthest out is the one that lands, and of a tie, the one that grew first. It's
   carried a millionth of the throw farther, and the bank is put there.
-- Nothing grows from the landing. So a grammar whose every skip turns for home crosses in one hop.
 - The far bank reaches out to the landing and falls back on both sides.
 - The thrower's bank juts out less on a wide river, so that it never covers the shallows.
 - A hop that would swing over a bank or out of the frame is drawn flatter. Its touches don't move.

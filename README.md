@@ -13,9 +13,10 @@ Build it with `stet build`, which writes tmp/main. Then run it, and open the pic
     tmp/stone tmp/mine.rules --seed 10 --hops 800 > tmp/mine.svg
 
 `--seed` (1 by default) also decides the stone's wobble. `--hops` (3,000 by default) is the most
-hops to grow: the fewer, the sooner a tiring stone sinks. A million take about 3 seconds and 500 MB.
+hops to grow: the fewer, the sooner a tiring stone sinks. A million take about 3 seconds and 500 MB,
+but a browser is far slower: Chromium took 13 seconds to show 50,000, and minutes for 200,000.
 The exit code is 1 for a mistake in the rules, 2 for a wrong option or a file that can't be read,
-and 3 if the output can't be written.
+3 if the output can't be written, and 141 if it's piped to a program that stops reading too soon.
 
 ## Writing rules
 
@@ -35,7 +36,7 @@ share of the energy that it keeps, from 1% to 99%. A hop is as long as its energ
 | `left 30`, `right 30` | Veer by up to 180 degrees, toward that side of the picture when heading out. |
 | `spin left 6` | Curl by so many degrees in this hop, and in each that follows from it. |
 | `drift 70%` | Turn this much of the way back toward the thrower's bank, as a willow's strands do. |
-| `mirror` | Swap left and right in all that follows from this hop. |
+| `mirror` | Swap the words left and right in the rules that follow from this hop. A spin that the stone already has keeps its direction. |
 
 The settings are optional. `title` goes on the first card, and `spin` is the throw's (right 3 by
 default). With `wobble N` (0 to 90, and 4 by default), each hop strays by up to N degrees and loses
@@ -61,8 +62,9 @@ Proved, for any rules and seed, whenever a tree is grown without a panic:
 Proved of every run:
 - Nothing is saved until the rules have been read without a mistake, and only saving changes a file.
 
-The compiler also checks that reading rules, writing them from a seed, growing and drawing use no
-clock, file or fresh randomness. So the same rules and options repeat their film.
+The compiler also checks that nothing but saving may use the clock or fresh randomness, and that
+parsing rules, writing them from a seed, growing and drawing use no file. So the same rules and
+options repeat their film.
 
 The proofs about hops stop at the list of them. They don't say which way a hop goes or how far, and
 so not which ones reach the shallows, and they say nothing of the picture.
