@@ -1,23 +1,12 @@
 # Notes
 
 ## Open questions
-- **Which way up?** A reflection hangs from the bank that its tree would stand on, and this tree's
-  trunk starts at the thrower. So the figure is at the top of each frame, the stone skips toward
-  the viewer, and the "far bank" (far from the figure) is at the bottom.
-- **How weak is a stone that sinks?** The spec doesn't say, and with a fixed answer a generous
-  grammar would come to rest only after more hops than any file could hold. So each film has one
-  sinking energy, which is the lowest that keeps its tree within `--hops`.
-- **What if the farthest touch isn't a tip?** It lands, and nothing grows from it. So a grammar whose
-  every skip turns for home, like `a -> a 80% left 30 drift 100%, a 80% right 30 drift 100%`, has no
-  ghosts at all. Such a tree could be kept if only a tip might land, on a spit that reaches out to it.
 - **Should a dense crown be thinned?** Ghosts that overlap add up. Where thousands sink together,
   their rings merge into a pale sheet, and at 200,000 hops the bright throw is hard to follow across
   it. The ghosts could fade as they crowd, or the bright line could have a dark edge.
 - **May a film replace other rules?** Only its own are protected. `stone --tree elm -o mine.rules`
   replaces that file, and so does `sed s/70/80/ mine.rules | stone - -o mine.rules`. Refusing any
   `--out` that reads as rules would stop both.
-- **Should `mirror` reverse a spin that the stone already has?** It doesn't, so the two halves of a
-  mirrored fork curl the same way until a rule gives a new spin.
 
 ## Rules that must always hold
 1. Every hop has less energy than the hop before it, so any grammar comes to rest.
@@ -29,11 +18,16 @@
 7. A mistake in my rules is reported with its line, and never costs me a file.
 
 ## Other rules
+- The figure is at the top of each frame. The stone skips toward the viewer, and the far bank is at
+  the bottom.
+- `mirror` leaves an inherited spin alone, so the two halves of a mirrored fork curl the same way
+  until a rule gives a new spin.
+- Each film has one sinking energy, which is the lowest that keeps its tree within `--hops`.
 - A stone also sinks when it has under 1% of the throw's energy, however large `--hops` is.
 - A hop that would return to the thrower's bank falls short and sinks in the shallows, which reach
   out 15% as far as the throw. It's the only hop that's shorter than its energy.
-- The touch that's farthest out is the one that lands, and of a tie, the one that grew first. It's
-  carried a millionth of the throw farther, and the bank is put there.
+- The touch that's farthest out lands, tip or not, and nothing grows from it. Of a tie, it's the one
+  that grew first. It's carried a millionth of the throw farther, and the bank is put there.
 - The far bank reaches out to the landing and falls back on both sides.
 - The thrower's bank juts out less on a wide river, so that it never covers the shallows.
 - A hop that would swing over a bank or out of the frame is drawn flatter. Its touches don't move.

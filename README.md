@@ -42,6 +42,10 @@ The settings are optional. `title` goes on the first card, and `spin` is the thr
 default). With `wobble N` (0 to 90, and 4 by default), each hop strays by up to N degrees and loses
 up to N% more energy. starters/ has three full examples.
 
+The touch that's farthest out is the one that lands, and nothing grows from it. So rules whose every
+skip turns for home, like `a -> a 80% left 30 drift 100%, a 80% right 30 drift 100%`, leave no
+ghosts: the throw itself lands.
+
 ## What's proved, and what's tested
 
 Proved, for any rules and seed, whenever a tree is grown without a panic:
