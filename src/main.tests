@@ -55,6 +55,16 @@ test "a mistake is reported, and costs no file" with scenarios {
   })
 }
 
+const refused = CommandResult { exit_code: 2, stderr: "stone: --out would overwrite the rules\n" }
+
+test "my rules aren't replaced by a seed's rules, or by a starter's film" with scenarios {
+  command = each("--seed 10 --print-rules", "--tree elm --hops 20")
+  with_tool(() => {
+    expect run_command("{command} -o fork") == refused
+    expect read_file("fork") == fork
+  })
+}
+
 test "each other failure has its exit code" with scenarios {
   with_tool(() => {
     write_file("binary", [u8(255)])
