@@ -1,5 +1,9 @@
 // These tests run the real main on a simulated machine.
-import server/scenarios { CommandResult, check_all_or_nothing, read_file, run_command, write_file }
+import file_details
+import server/scenarios {
+  CommandResult, check_all_or_nothing, main_host, read_file, read_file_bytes, run_command,
+  write_file,
+}
 
 const fork = "a -> a 70% left 20, a 60% right 30\n"
 
@@ -61,6 +65,61 @@ test "my rules aren't replaced by a seed's rules, or by a starter's film" with s
   command = each("--seed 10 --print-rules", "--tree elm --hops 20")
   with_tool(() => {
     expect run_command("{command} -o fork") == refused
+    expect read_file("fork") == fork
+  })
+}
+
+test "a file is replaced if, and only if, the program doesn't accept it as rules" (
+  seed: Int,
+  position: u16,
+  new_byte: u8?,
+) with scenarios {
+  command = each("fork", "-", "--tree elm", "--seed {seed}") + each(" --hops 1", " --print-rules")
+
+  // Some of this damage leaves other rules, and the rest makes a mistake.
+  whole = seeded.rules(seed).into_bytes()
+  var damaged = copy whole
+  index = Int(position) % whole.size
+  if new_byte is some(byte) { damaged.insert(index, byte) } else { damaged.truncate(index) }
+  with_tool(() => {
+    for held in [whole, damaged] {
+      write_file("mine", held)
+      are_rules = run_command("mine --print-rules").exit_code == 0
+      saved = run_command("{command} -o mine", input: fork)
+      if are_rules {
+        expect saved == refused and read_file_bytes("mine") == held
+      } else {
+        expect saved == CommandResult {}
+        expect read_file("mine") == run_command(command, input: fork).stdout
+      }
+    }
+  })
+}
+
+test "a file that can be written but not read is left alone" with scenarios {
+  with_tool(() => {
+    main_host().edit_disk(disk => {
+      with Fs, Disk, FileInfo, FileControl = edit disk { file_details.chmod("old.svg", 0o200) }
+    })
+
+    expect run_command("fork --hops 3 -o old.svg").exit_code == 3
+    expect read_file("old.svg") == "an earlier film"
+  })
+}
+
+test "rules can be printed onto a file that already holds just those bytes" with scenarios {
+  with_tool(() => {
+    expect run_command("fork --print-rules -o fork") == CommandResult {}
+    expect run_command("- --print-rules -o fork", input: fork) == CommandResult {}
+    expect run_command("- --print-rules -o fork", input: "{fork}\n") == refused
+    expect run_command("fork --print-rules") == CommandResult { stdout: fork }
+  })
+}
+
+test "a mistake in the rules is reported before an --out is refused" with scenarios {
+  with_tool(() => {
+    run = run_command("- -o fork", input: "a -> sinks\ntitle # draft\n")
+    expect run.exit_code == 1 and run.stderr.starts_with("stone: line 2: ")
     expect read_file("fork") == fork
   })
 }

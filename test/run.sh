@@ -28,7 +28,9 @@ ln -s fork link
 ln fork twin
 for name in fork ./fork link twin; do
   for way in '"$0" fork -o $1' '"$0" link -o $1' '"$0" - -o $1 < fork' '"$0" - -o $1 0<> fork' \
-    '"$0" /dev/stdin -o $1 < fork' 'cat fork | "$0" - -o $1' 'cat fork | "$0" /dev/stdin -o $1'
+    '"$0" /dev/stdin -o $1 < fork' 'cat fork | "$0" - -o $1' 'cat fork | "$0" /dev/stdin -o $1' \
+    'tr 7 8 < fork | "$0" - -o $1' '"$0" original -o $1' '"$0" --tree elm -o $1' \
+    '"$0" --print-rules -o $1' '"$0" -o /dev/stdout >> $1' '"$0" -o /dev/fd/3 3<> $1'
   do
     expect_exit 2 sh -c "$way" "$PROGRAM" "$name"
     expect_text err 'would overwrite the rules'
@@ -36,9 +38,15 @@ for name in fork ./fork link twin; do
   done
 done
 
-# Printing the rules over themselves loses nothing.
+# Printing the rules over themselves changes nothing.
 cat original | expect_exit 0 "$PROGRAM" - --print-rules -o fork
+"$PROGRAM" fork --print-rules -o /dev/stdout >> fork
 cmp fork original
+[ fork -ef twin ]
+
+# Rules are safe however far into the file they begin.
+{ yes '# Öl' | head -n 100000; cat fork; } > long
+expect_exit 2 "$PROGRAM" --hops 20 -o long
 
 # Any other file can be written, whether it's new or not.
 "$PROGRAM" fork --hops 20 > expected
@@ -48,9 +56,27 @@ expect_exit 0 "$PROGRAM" - --hops 20 -o original < fork
 cmp original expected
 cat fork | expect_exit 0 "$PROGRAM" - --hops 20 -o piped
 cmp piped expected
-tr 7 8 < fork > similar
-cat fork | expect_exit 0 "$PROGRAM" - --hops 20 -o similar
-cmp similar expected
+echo 'b -> a 100%' >> long
+: > empty
+"$PROGRAM" --tree elm > film
+for other in long empty film; do
+  expect_exit 0 "$PROGRAM" fork --hops 20 -o "$other"
+  cmp "$other" expected
+done
+
+# So can a device or a pipe, which mustn't be read.
+expect_exit 0 "$PROGRAM" fork --hops 20 -o /dev/null
+expect_exit 0 "$PROGRAM" fork --hops 20 -o /dev/stdout
+cmp out expected
+"$PROGRAM" fork --hops 20 -o /dev/stdout >> out
+cat expected expected | cmp - out
+"$PROGRAM" fork --hops 20 -o /dev/fd/3 3> out
+cmp out expected
+"$PROGRAM" fork --hops 20 -o /dev/stdout | cmp - expected
+mkfifo pipe
+"$PROGRAM" fork --hops 20 -o pipe &
+cmp pipe expected
+wait $!
 
 # An --out that can't be written has one exit code, wherever the rules come from.
 ln -s loop loop
