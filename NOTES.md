@@ -4,9 +4,6 @@
 - **Should a dense crown be thinned?** Ghosts that overlap add up. Where thousands sink together,
   their rings merge into a pale sheet, and at 200,000 hops the bright throw is hard to follow across
   it. The ghosts could fade as they crowd, or the bright line could have a dark edge.
-- **May a film replace other rules?** Only its own are protected. `stone --tree elm -o mine.rules`
-  replaces that file, and so does `sed s/70/80/ mine.rules | stone - -o mine.rules`. Refusing any
-  `--out` that reads as rules would stop both.
 
 ## Rules that must always hold
 1. Every hop has less energy than the hop before it, so any grammar comes to rest.
@@ -16,6 +13,7 @@
 5. The bright throw in the last frame is the one that crossed, from the figure to the bank.
 6. The same rules and seed always make the same film.
 7. A mistake in my rules is reported with its line, and never costs me a file.
+8. No run changes a file that reads as rules.
 
 ## Other rules
 - The figure is at the top of each frame. The stone skips toward the viewer, and the far bank is at
@@ -38,5 +36,4 @@
 - A long title is set smaller, and never wrapped or cut.
 - In rules, `#` starts a comment and any line with `->` is a rule, so a title can have neither.
 - A skip with no rule, and a rule, setting or word that's given twice, are mistakes.
-- A film isn't saved over its own file of rules. Rules that come through a pipe can't be traced to
-  their file, so then `--out` is refused if it holds exactly the same text.
+- `--print-rules` onto a file that already holds just those bytes succeeds without writing it.

@@ -18,6 +18,11 @@ but a browser is far slower: Chromium took 13 seconds to show 50,000, and minute
 The exit code is 1 for a mistake in the rules, 2 for a wrong option or a file that can't be read,
 3 if the output can't be written, and 141 if it's piped to a program that stops reading too soon.
 
+`--out` won't replace a file that reads as rules, and exits with 2 instead. The one exception is
+`--print-rules` of exactly what the file already holds. A file that can't be read is left alone,
+with 3. **Rules with a mistake in them aren't protected,** since they can't be told from other text.
+Nor is a file that you have the shell write, with `>` or `>>`.
+
 ## Writing rules
 
     # The first rule is the throw.
@@ -65,6 +70,8 @@ Proved, for any rules and seed, whenever a tree is grown without a panic:
 
 Proved of every run:
 - Nothing is saved until the rules have been read without a mistake, and only saving changes a file.
+- Nothing is saved to `--out` unless a look at it has found no rules there. That the look recognizes
+  rules is only tested, and it misses any that another program saves there during the save itself.
 
 The compiler also checks that nothing but saving may use the clock or fresh randomness, and that
 parsing rules, writing them from a seed, growing and drawing use no file. So the same rules and
@@ -86,6 +93,3 @@ Only tested:
 - Reading rules, a mistake's line, the rules that seeds write, and that the options reach the film.
 - That a failed save leaves the old file.
 - That no input causes a panic. Indexes and arithmetic are checked as the program runs.
-
-Checked as the program runs, and tested: that a film isn't saved over its own file of rules. That
-can't be told if the rules were changed on their way through a pipe.

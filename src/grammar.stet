@@ -88,6 +88,18 @@ pub fn parse(source: Str) -> Grammar uses nothing {
   grammar
 }
 
+pub fn reads_as_rules(source: [u8]) -> Bool {
+  _ = parse(decode(source)) catch _ { return false }
+  true
+}
+
+// This is false only if `start` has a mistake that nothing after it could mend.
+pub fn may_begin_rules(start: [u8]) -> Bool {
+  (whole_lines, some(_)) = start.cut_last('\n') else return true
+  _ = parse(decode(whole_lines)) catch e { return e.problem is :no_rules | :unknown_skip }
+  true
+}
+
 fn meaningful_lines(source: Str) -> List<Line> {
   var lines = List<Line>()
   for index, whole in source.trim_prefix("\u{feff}").lines() {

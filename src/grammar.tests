@@ -101,3 +101,11 @@ test "damaged rules are refused, or name only rules that exist" (position: u16, 
 
   expect grammar.rules.all(rule => rule.outcomes.all(outcome => outcome.rule < grammar.rules.size))
 }
+
+test "wherever rules are cut short, they may still be the beginning of rules" {
+  source = "\u{feff}# Öl\r\n\ntitle T\nspin left 2\na -> b 9% left 4, a 8%\nwobble 3\nb -> sinks\n"
+  expect reads_as_rules(source)
+  for size in 0..=source.size { expect may_begin_rules(source.bytes[..size]) }
+}
+
+expect not may_begin_rules("<svg>\n<title>")

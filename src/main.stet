@@ -26,57 +26,39 @@ Options is cli.Cli {
 // The ways that a run can fail. Each one holds the message for the user.
 type Failure = bad_rules(Text) | bad_input(Text) | write_failed(Text)
 
-// A pipe hides the file that its rules came from.
-type Origin = program | file(system.Stat) | unknown
-
-data Source { text: Text, origin: Origin }
-
-fn read_bytes(file: cli.FileOrDash) -> (List<u8>, Origin) {
-  if file.path() is some(path) {
-    reader = io.reader(path)
-    return (reader.read_all(), origin_of(io.stat(path)))
-  }
-
-  redirected = io.open_stdin() else return (io.read_stdin(), :unknown)
-  (redirected.read_all(), origin_of(redirected.stat()))
+fn read_rules(file: cli.FileOrDash) -> Text {
+  bytes = io.reader_or_stdin(file.path()).read_all() catch e { fail Failure.bad_input("{e}") }
+  grammar.decode(bytes) catch mistake { fail Failure.bad_rules(mistake.describe()) }
 }
 
-fn origin_of(stat: system.Stat?) -> Origin {
-  if stat is some(known) and known.kind is :file { :file(known) } else { :unknown }
-}
-
-fn read_rules(file: cli.FileOrDash) -> Source {
-  (bytes, origin) = read_bytes(file) catch e { fail Failure.bad_input("{e}") }
-  text = grammar.decode(bytes) catch mistake { fail Failure.bad_rules(mistake.describe()) }
-  Source { text, origin }
-}
-
-fn chosen_rules(options: Options) -> Source {
+fn chosen_rules(options: Options) -> Text {
   if options.rules is some(file) { return read_rules(file) }
-  text: Text = if options.tree is some(starter) {
-    starters.rules(starter)
-  } else {
-    seeded.rules(options.seed)
-  }
-
-  Source { text, origin: :program }
+  if options.tree is some(starter) { starters.rules(starter) } else { seeded.rules(options.seed) }
 }
 
-// Whether saving to `path` would replace these rules. If their origin is unknown, any file that
-// holds just the same text may be it.
-fn Source.is_at(self, path: Path) -> Bool {
-  existing = io.stat(path) else return false
-  match @origin {
-    :program => false
-    :file(file) => existing.is_same_file(file)
-    :unknown =>
-      existing.kind is :file and existing.size == @text.size and io.read(path) == @text.bytes
+// This much of a file usually shows that it isn't rules, and then the rest needn't be read.
+const glance_bytes = 4096
+
+// What the file at `path` holds, if that reads as rules. A device or a pipe is never read.
+fn rules_at(path: Path) -> List<u8>? {
+  if io.stat(path)?.kind is not some(:file) { return none }
+  file = io.open(path)
+  if file.read_exact(0, glance_bytes) is some(start) and not grammar.may_begin_rules(start) {
+    return none
   }
+
+  held = file.read_all()
+  if grammar.reads_as_rules(held) { held } else { none }
 }
 
 // Nothing is saved or printed until the chosen rules have been read without a mistake.
 claim before io.save_or_print(_, _) {
-  any chosen_rules(_) returned source { grammar.parse(source.text) returned _ }
+  any chosen_rules(_) returned source { grammar.parse(source) returned _ }
+}
+
+// Nothing is saved to a path unless the latest look found no rules there.
+claim before io.save_or_print(out, _) {
+  if out is some(path) { last rules_at(path) returned none }
 }
 
 claim never uses files except [files.read, io.save_or_print]
@@ -87,21 +69,24 @@ claim never uses Random except [io.save_or_print]
 
 fn run(options: Options) {
   source = chosen_rules(options)
-  rules = grammar.parse(source.text) catch mistake { fail Failure.bad_rules(mistake.describe()) }
-  if options.out is some(out) and not options.print_rules {
-    overwrites = source.is_at(out.path()) catch e { fail Failure.write_failed("{e}") }
-    if overwrites { fail Failure.bad_input("--out would overwrite the rules") }
-  }
-
+  rules = grammar.parse(source) catch mistake { fail Failure.bad_rules(mistake.describe()) }
   output = if options.print_rules {
-    source.text
+    source
   } else {
     film.svg(River(rules, options.seed, options.hops), rules.title, options.seed)
   }
 
-  io.save_or_print(options.out?.path(), add => add(output)) catch e {
-    fail Failure.write_failed("{e}")
+  // This look comes last, since rules may have been saved there while a large film was made.
+  out = options.out?.path()
+  if out is some(path) {
+    held = rules_at(path) catch e { fail Failure.write_failed("{e}") }
+    if held is some(bytes) {
+      if bytes == output.bytes { return }
+      fail Failure.bad_input("--out would overwrite the rules")
+    }
   }
+
+  io.save_or_print(out, add => add(output)) catch e { fail Failure.write_failed("{e}") }
 }
 
 fn report(exit_code: u8, message: Str) -> u8 {

@@ -82,15 +82,15 @@ test "a file is replaced if, and only if, the program doesn't accept it as rules
   index = Int(position) % whole.size
   if new_byte is some(byte) { damaged.insert(index, byte) } else { damaged.truncate(index) }
   with_tool(() => {
+    output = run_command(command, input: fork).stdout
     for held in [whole, damaged] {
       write_file("mine", held)
       are_rules = run_command("mine --print-rules").exit_code == 0
       saved = run_command("{command} -o mine", input: fork)
-      if are_rules {
+      if are_rules and held != output.bytes {
         expect saved == refused and read_file_bytes("mine") == held
       } else {
-        expect saved == CommandResult {}
-        expect read_file("mine") == run_command(command, input: fork).stdout
+        expect saved == CommandResult {} and read_file("mine") == output
       }
     }
   })

@@ -52,8 +52,6 @@ expect_exit 2 "$PROGRAM" --hops 20 -o long
 "$PROGRAM" fork --hops 20 > expected
 expect_exit 0 "$PROGRAM" - --hops 20 -o saved < fork
 cmp saved expected
-expect_exit 0 "$PROGRAM" - --hops 20 -o original < fork
-cmp original expected
 cat fork | expect_exit 0 "$PROGRAM" - --hops 20 -o piped
 cmp piped expected
 echo 'b -> a 100%' >> long
