@@ -30,6 +30,20 @@ test "the title, the seed and the limit all reach the film" with scenarios {
   })
 }
 
+test "the first card shows a title that has a # or an arrow" with scenarios {
+  (written, shown) = each(
+    ("Opus #2", "Opus #2"),
+    ("#2", "#2"),
+    ("Here -> There", "Here -&gt; There"),
+    ("Prelude in C# minor # draft", "Prelude in C# minor"),
+  )
+  with_tool(() => {
+    expect run_command("- --hops 1 -o old.svg", input: "title {written}\n{fork}")
+      == CommandResult {}
+    expect read_file("old.svg")?.contains(">or, {shown}</text>") == true
+  })
+}
+
 test "a starter's printed rules make the starter's film" with scenarios {
   with_tool(() => {
     expect run_command("--tree fern --print-rules -o mine") == CommandResult {}
