@@ -109,3 +109,46 @@ test "wherever rules are cut short, they may still be the beginning of rules" {
 }
 
 expect not may_begin_rules("<svg>\n<title>")
+
+// Everything that means something elsewhere in rules, and some that doesn't.
+table Piece | text: Str {
+  hash      | "#"
+  arrow     | "->"
+  dash      | "-"
+  comma     | ","
+  share     | "50%"
+  title     | "title"
+  sinks     | "sinks"
+  letters   | "Öl"
+}
+
+data Word { first: Piece, rest: List<Piece> }
+
+fn Word.spelled(self) -> Text { @first.text + @rest.map(piece => piece.text).join("") }
+
+test "a title keeps every word up to its comment, and changes nothing else" (drawn: List<Word>) {
+  words = drawn.map(word => word.spelled()).filter(word => word != "#")
+  if words.is_empty() or words[0].starts_with("->") { return }
+
+  gap = each(" ", "\t ")
+  comment = each("", " #", "\t# a -> b # c")
+  expect parse("a -> a 50%\n{gap}title{gap}{words.join(gap)}{comment}\r\n")
+    == Grammar { ..parse("a -> a 50%"), title: words.join(" ") }
+}
+
+test "a rule can be named title" {
+  start = each("title -> ", "title ->", "title->", "title-> ")
+  expect parse("title Here -> There\n{start}title 70% left 20 #a rule named title\n")
+    == Grammar { ..parse("a -> a 70% left 20"), title: "Here -> There" }
+}
+
+test "outside a title, any # starts a comment" (word: Word) {
+  line = each("", "wobble 2", "spin left 1 ", "b -> a 5%", "title -> sinks", "titles -> sinks")
+  expect parse("a -> sinks\n{line}#{word.spelled()}") == parse("a -> sinks\n{line}")
+}
+
+test "a title needs a word, and can be given only once" {
+  line = each("title", "title #", "title # draft", "title # -> sinks", "title#2 Oak")
+  expect refusal("a -> sinks\n{line}") == (2, :unknown_line, "title")
+  expect refusal("title #1\ntitle a -> b") == (2, :repeated, "title")
+}
