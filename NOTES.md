@@ -14,6 +14,7 @@
 6. The same rules and seed always make the same film.
 7. A mistake in my rules is reported with its line, and never costs me a file.
 8. No run changes a file that reads as rules.
+9. The first card shows my whole title.
 
 ## Other rules
 - The figure is at the top of each frame. The stone skips toward the viewer, and the far bank is at
@@ -34,6 +35,6 @@
   before the last small frame, and the remaining ones repeat it.
 - Distances along the bank are drawn 1.25 times as long, or less if the tree wouldn't fit.
 - A long title is set smaller, and never wrapped or cut.
-- In rules, `#` starts a comment and any line with `->` is a rule, so a title can have neither.
+- A title's words are set one space apart. A title with no words, as in `title # draft`, is a mistake.
 - A skip with no rule, and a rule, setting or word that's given twice, are mistakes.
 - `--print-rules` onto a file that already holds just those bytes succeeds without writing it.

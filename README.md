@@ -47,6 +47,9 @@ The settings are optional. `title` goes on the first card, and `spin` is the thr
 default). With `wobble N` (0 to 90, and 4 by default), each hop strays by up to N degrees and loses
 up to N% more energy. starters/ has three full examples.
 
+A `#` starts a comment, but in a title only if it's a whole word. So `title Opus #2 # draft` gives
+"Opus #2". A title may have `->` too, except at its start, which would make a rule named title.
+
 The touch that's farthest out is the one that lands, and nothing grows from it. So rules whose every
 skip turns for home, like `a -> a 80% left 30 drift 100%, a 80% right 30 drift 100%`, leave no
 ghosts: the throw itself lands.
@@ -90,6 +93,7 @@ Only tested:
 - That the ghosts show through the grain and the dark corners. test/pixels.py has Chromium paint the
   three starters, and is skipped if there's no Chromium.
 - That an ASCII title fits its card, in Liberation Serif. Other fonts and characters are estimated.
-- Reading rules, a mistake's line, the rules that seeds write, and that the options reach the film.
+- Reading rules, a mistake's line, the rules that seeds write, and that the options and the whole
+  title reach the film.
 - That a failed save leaves the old file.
 - That no input causes a panic. Indexes and arithmetic are checked as the program runs.

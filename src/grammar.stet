@@ -50,6 +50,9 @@ pub fn Mistake.describe(self) -> Text {
 const default_spin = 3
 const default_wobble = 4
 
+// What `words` splits at.
+const whitespace = ascii_set(" \t\n\r\u{c}")
+
 // A line that isn't blank, without its comment.
 type Line { number: Int, text: Str }
 
@@ -66,7 +69,7 @@ pub fn parse(source: Str) -> Grammar uses nothing {
   var grammar = Grammar { title: none, spin: default_spin, wobble: default_wobble, rules: [] }
   var settings = Set<Text>()
   for line in lines {
-    if line.text.cut_text("->") is (_, some(outcomes)) {
+    if line.sides() is some((_, outcomes)) {
       grammar.rules.push(line.rule(outcomes, names))
       continue
     }
@@ -103,18 +106,42 @@ pub fn may_begin_rules(start: [u8]) -> Bool {
 fn meaningful_lines(source: Str) -> List<Line> {
   var lines = List<Line>()
   for index, whole in source.trim_prefix("\u{feff}").lines() {
-    text = whole.cut('#').0.trim()
+    text = without_comment(whole).trim()
     if not text.is_empty() { lines.push(Line { number: index + 1, text }) }
   }
 
   lines
 }
 
+// A line that begins with `title ->` is a rule named title.
+fn is_title(line: Str) -> Bool {
+  line.words().first() == "title" and line.words().get(1)?.starts_with("->") != true
+}
+
+// In a title, only a # that's a whole word starts a comment.
+fn without_comment(line: Str) -> Str {
+  if not is_title(line) { return line.cut('#').0 }
+  var at = 0
+  for word in line.split_in(whitespace) {
+    if word == "#" { return line[..at] }
+    at += word.size + 1
+  }
+
+  line
+}
+
+// What's before and after the arrow, if this is a rule.
+fn Line.sides(self) -> (Str, Str)? {
+  if is_title(@text) { return none }
+  (before, after) = @text.cut_text("->")
+  (before, try after)
+}
+
 // Numbers the rules before any is read, since a rule may name a later one.
 fn rule_names(lines: [Line]) -> Map<Text, Size> {
   var names = Map<Text, Size>()
   for line in lines {
-    (before, some(_)) = line.text.cut_text("->") else continue
+    (before, _) = line.sides() else continue
     [name] = before.words().list() else fail line.mistake(:bad_name)
     if names.has(name) { fail line.mistake(:repeated, name) }
     names.put(name, names.size)
