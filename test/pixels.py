@@ -1,52 +1,25 @@
 #!/usr/bin/env python3
 # Has a real browser paint the starters' films, since only pixels show whether the grain, the dark
 # corners or the waves hide the tree. Each film is compared with a copy that has no ghosts.
-import json
 import os
 import re
-import shutil
 import statistics
 import subprocess
-import sys
 import xml.etree.ElementTree as xml
-from base64 import b64encode
+
+import darkroom
 
 SCENES = [1, 2, 3, 5, 6, 7, 9]
 
-# For each film, finds the lightest pixel within one of each spot, from 0 to 255.
-MEASURE = """
-onload = () => document.body.textContent = JSON.stringify([...document.images].map(film => {
-  const { width, height } = film
-  const pen = new OffscreenCanvas(width, height).getContext("2d")
-  pen.drawImage(film, 0, 0)
-  const pixels = pen.getImageData(0, 0, width, height).data
-  const around = (x, y) => [-1, 0, 1].flatMap(down =>
-    [-1, 0, 1].map(right => pixels[4 * ((y + down) * width + x + right) + 1]))
-  return spots.map(([x, y]) => Math.max(...around(x, y)))
-}))
-"""
 
-browser = shutil.which("chromium") or shutil.which("chromium-browser")
-if not browser:
-    with open(os.environ["SKIP_FILE"], "w") as reason:
-        reason.write("Chromium isn't installed")
-    sys.exit()
+def around(spots):
+    return [(x + right, y + down) for x, y in spots for right in [-1, 0, 1] for down in [-1, 0, 1]]
 
 
-# Returns a map for each picture, from the spots of the page to their lightness.
+# For each picture, maps the spots to the lightest pixel within one of them.
 def paint(pictures, spots):
-    with open("page.html", "w") as page:
-        for picture in pictures:
-            page.write(f'<img src="data:image/svg+xml;base64,{b64encode(picture.encode()).decode()}">')
-        page.write(f"<script>const spots = {json.dumps(spots)};{MEASURE}</script>")
-
-    flags = ["--headless", "--disable-gpu", "--disable-background-networking", "--user-data-dir=profile"]
-    if os.geteuid() == 0:
-        flags.append("--no-sandbox")  # Chromium's own sandbox doesn't work for root.
-    command = [browser, *flags, "--dump-dom", "page.html"]
-    shown = subprocess.run(command, capture_output=True, text=True, check=True, timeout=120).stdout
-    measured = json.loads(re.search(r"<body>(.*)</body>", shown, re.S)[1])
-    return [dict(zip(spots, lightness)) for lightness in measured]
+    painted = darkroom.paint([(picture, around(spots)) for picture in pictures])
+    return [{spot: max(map(pixels.get, around([spot]))) for spot in spots} for pixels in painted]
 
 
 def numbers(text):
