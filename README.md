@@ -91,8 +91,9 @@ Only tested:
   blossom, that one touch is on the far bank and the rest on water, that every flight stays over the
   water and nothing grows on land, and that the captions are true.
 - That the ghosts show through the waves, the grain and the dark corners. test/pixels.py paints the
-  three starters in Stet's test tab. It's skipped, with the reason, if Chromium is missing or won't
-  start. Root can't have Chromium's sandbox, so whether to set STET_NO_BROWSER_SANDBOX=1 is up to you.
+  three starters at seeds 1 to 3, in Stet's test tab. It's skipped, with the reason, if Chromium is
+  missing or won't start. Root can't have Chromium's sandbox, and it's up to you whether to go
+  without, by STET_NO_BROWSER_SANDBOX=1.
 - That an ASCII title fits its card, in Liberation Serif. Other fonts and characters are estimated.
 - Reading rules, a mistake's line, the rules that seeds write, and that the options and the whole
   title reach the film.

@@ -1,6 +1,7 @@
 #!/usr/bin/env python3
-# Has a real browser paint the starters' films, since only pixels show whether the grain, the dark
-# corners or the waves hide the tree. Each film is compared with a copy that has no ghosts.
+# Has a real browser paint some films, since only pixels show whether the grain, the dark corners or
+# the waves hide the tree. Each film is compared with a copy that has no ghosts.
+import math
 import os
 import re
 import statistics
@@ -11,60 +12,111 @@ import darkroom
 
 SCENES = [1, 2, 3, 5, 6, 7, 9]
 
-
-def around(spots):
-    return [(x + right, y + down) for x, y in spots for right in [-1, 0, 1] for down in [-1, 0, 1]]
-
-
-# For each picture, maps the spots to the lightest pixel within one of them.
-def paint(pictures, spots):
-    painted = darkroom.paint([(picture, around(spots)) for picture in pictures])
-    return [{spot: max(map(pixels.get, around([spot]))) for spot in spots} for pixels in painted]
+# The bright line may cover a ghost that's within this many pixels of its middle.
+LINE_REACH = 6
 
 
 def numbers(text):
     return [float(number) for number in re.findall(r"-?[\d.]+", text)]
 
 
-# Where the curves in an element end.
-def ends(element):
-    curves = [curve for part in element.iter() for curve in part.get("d", "").split("M")[1:]]
-    return [numbers(curve)[-2:] for curve in curves]
-
-
-def on_page(frame, spots):
+# The four points of each curve in an element, where a frame puts them on the page.
+def curves(element, frame):
     left, top, scale = numbers(frame.get("transform"))
-    return [(int(left + scale * x), int(top + scale * y)) for x, y in spots]
+    paths = [numbers(path) for part in element.iter() for path in part.get("d", "").split("M")[1:]]
+    return [[(left + scale * x, top + scale * y) for x, y in zip(path[::2], path[1::2])] for path in paths]
 
 
-def check(starter):
-    picture = subprocess.check_output([os.environ["PROGRAM"], "--tree", starter], text=True)
-    bare = re.sub(r'<use href="#growth-\d"/>', "", picture)
-    root = xml.fromstring(picture)
-    named = {element.get("id"): element for element in root.iter()}
-    frames = [group for group in root if group.get("class") == "frame"]
-    scenes = [frames[at] for at in SCENES]
-
-    # Each scene after the first adds a layer of growth, but for the large one, which has all five.
-    layers = [ends(named[f"growth-{layer}"]) for layer in range(1, 6)]
-    ghosts = [on_page(scene, sum(layers[:at], [])) for at, scene in enumerate(scenes)]
-    crossing = on_page(scenes[-1], ends(named["crossing"]))
-    skies = [on_page(scene, [(700, 40), (30, 30), (1370, 30)]) for scene in scenes]
-    seen, unseen = paint([picture, bare], sum(ghosts + skies, crossing))
-
-    for at, spots in enumerate(ghosts[1:], 1):
-        # In the large frame, the bright line lies over some of the ghosts.
-        is_large = at == len(scenes) - 1
-        gains = [seen[spot] - unseen[spot] for spot in spots if not (is_large and unseen[spot] > 200)]
-        assert len(gains) > 0.8 * len(spots), f"{starter}: scene {at} is washed out"
-        assert min(gains) >= 4, f"{starter}: a ghost is hidden in scene {at}"
-        assert statistics.median(gains) >= 30, f"{starter}: the ghosts are faint in scene {at}"
-
-    usual_ghost = statistics.median(seen[spot] for spot in ghosts[-1])
-    assert all(seen[spot] > usual_ghost + 50 for spot in crossing), f"{starter}: the crossing is dim"
-    for middle, *corners in skies:
-        assert all(seen[corner] < seen[middle] / 2 for corner in corners), f"{starter}: a corner is light"
+# Points from one end of a curve to the other, about two pixels apart.
+def along(curve):
+    steps = math.ceil(math.dist(curve[0], curve[3]) / 2)
+    for gone in (step / steps for step in range(steps + 1)):
+        pulls = [math.comb(3, at) * gone**at * (1 - gone) ** (3 - at) for at in range(4)]
+        yield tuple(sum(pull * point[axis] for pull, point in zip(pulls, curve)) for axis in [0, 1])
 
 
-for starter in ["willow", "elm", "fern"]:
-    check(starter)
+def pixel(point):
+    return int(point[0]), int(point[1])
+
+
+def around(spot):
+    return [(spot[0] + right, spot[1] + down) for right in [-1, 0, 1] for down in [-1, 0, 1]]
+
+
+class Film:
+    def __init__(self, picture):
+        root = xml.fromstring(picture)
+        named = {element.get("id"): element for element in root.iter()}
+        frames = [group for group in root if group.get("class") == "frame"]
+        scenes = [frames[at] for at in SCENES]
+        self.picture = picture
+
+        # Each scene after the first adds a layer of growth, but for the large one, which has all five.
+        layers = [named[f"growth-{layer}"] for layer in range(1, 6)]
+        self.ghosts = [
+            [pixel(curve[3]) for layer in layers[:at] for curve in curves(layer, scene)]
+            for at, scene in enumerate(scenes)
+        ]
+        self.line = [pixel(point) for curve in curves(named["crossing"], scenes[-1]) for point in along(curve)]
+        self.skies = []
+        for left, top, scale in (numbers(scene.get("transform")) for scene in scenes):
+            sky = [(700, 40), (30, 30), (1370, 30)]
+            self.skies.append([pixel((left + scale * x, top + scale * y)) for x, y in sky])
+
+    # What the darkroom is to paint: the film, and the film without its ghosts.
+    def orders(self):
+        spots = {near for ghosts in self.ghosts for spot in ghosts for near in around(spot)}
+        spots = sorted(spots.union(self.line, *self.skies))
+        return [(self.picture, spots), (re.sub(r'<use href="#growth-\d"/>', "", self.picture), spots)]
+
+    def faults(self, seen, unseen):
+        *small, large = self.ghosts
+        clear = [spot for spot in large if all(math.dist(spot, point) > LINE_REACH for point in self.line)]
+        assert len(clear) > 0.8 * len(large), "too few ghosts are clear of the bright line to judge"
+        for at, spots in enumerate(small[1:] + [clear], 1):
+            # Each pixel is compared with itself, so dust or the shore beside a ghost doesn't count.
+            gains = [max(seen[near] - unseen[near] for near in around(spot)) for spot in spots]
+            if min(gains) < 12:
+                yield f"a ghost is hidden in scene {at}"
+            if statistics.median(gains) < 45:
+                yield f"the ghosts are faint in scene {at}"
+
+        usual_ghost = statistics.median(max(map(seen.get, around(spot))) for spot in large)
+        if any(seen[spot] <= usual_ghost + 50 for spot in self.line):
+            yield "the bright line is dim"
+        if any(seen[corner] >= seen[middle] / 2 for middle, *corners in self.skies for corner in corners):
+            yield "a corner is light"
+
+
+# Maps each picture's name to a list of what's wrong with it.
+def judge(pictures):
+    films = {name: Film(picture) for name, picture in pictures.items()}
+    painted = iter(darkroom.paint([order for film in films.values() for order in film.orders()]))
+    return {name: list(film.faults(next(painted), next(painted))) for name, film in films.items()}
+
+
+def stone(arguments, rules=""):
+    return subprocess.check_output([os.environ["PROGRAM"], *arguments.split()], input=rules, encoding="utf-8")
+
+
+def altered(picture, pattern, replacement):
+    changed, count = re.subn(pattern, replacement, picture)
+    assert count == 1, f"the film has {count} of {pattern}"
+    return changed
+
+
+starters = [f"--tree {tree} --seed {seed}" for tree in ["willow", "elm", "fern"] for seed in [1, 2, 3]]
+good = {arguments: stone(arguments) for arguments in starters}
+
+# These show that the checks can fail. Each has the fault that must be found in it.
+elm = stone("--tree elm --hops 300")
+spoiled = {
+    "heavy waves": (altered(elm, r'fill="(#1e2226)" [^/]*', r'stroke="\1" stroke-width="4"'), "hidden"),
+    "heavy grain": (altered(elm, r'(<feColorMatrix values="[^"]*) [^ "]+"', r'\1 .7"'), "faint"),
+}
+
+found = judge(good | {name: picture for name, (picture, _) in spoiled.items()})
+for name in good:
+    assert not found[name], f"{name}: {found[name]}"
+for name, (_, wanted) in spoiled.items():
+    assert any(wanted in fault for fault in found[name]), f"{name} went unnoticed: {found[name]}"
