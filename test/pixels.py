@@ -1,6 +1,7 @@
 #!/usr/bin/env python3
 # Has a real browser paint some films, since only pixels show whether the grain, the dark corners or
-# the waves hide the tree. Each film is compared with a copy that has no ghosts.
+# the waves hide the tree, or the tree hides the bright line. Each film is compared with a copy that
+# has no ghosts.
 import math
 import os
 import re
@@ -43,6 +44,15 @@ def around(spot):
     return [(spot[0] + right, spot[1] + down) for right in [-1, 0, 1] for down in [-1, 0, 1]]
 
 
+# The pixels to the left of a curve, and then those to its right, at each step along it.
+def flanks(curve):
+    points = list(along(curve))
+    for (x, y), ahead in zip(points, points[1:]):
+        angle = math.atan2(ahead[1] - y, ahead[0] - x)
+        for side in [angle - math.pi / 2, angle + math.pi / 2]:
+            yield [pixel((x + away * math.cos(side), y + away * math.sin(side))) for away in range(2, 11)]
+
+
 class Film:
     def __init__(self, picture):
         root = xml.fromstring(picture)
@@ -57,7 +67,9 @@ class Film:
             [pixel(curve[3]) for layer in layers[:at] for curve in curves(layer, scene)]
             for at, scene in enumerate(scenes)
         ]
-        self.line = [pixel(point) for curve in curves(named["crossing"], scenes[-1]) for point in along(curve)]
+        crossing = curves(named["crossing"], scenes[-1])
+        self.line = [pixel(point) for curve in crossing for point in along(curve)]
+        self.flanks = [list(flanks(curve)) for curve in crossing]
         self.skies = []
         for left, top, scale in (numbers(scene.get("transform")) for scene in scenes):
             sky = [(700, 40), (30, 30), (1370, 30)]
@@ -66,7 +78,7 @@ class Film:
     # What the darkroom is to paint: the film, and the film without its ghosts.
     def orders(self):
         spots = {near for ghosts in self.ghosts for spot in ghosts for near in around(spot)}
-        spots = sorted(spots.union(self.line, *self.skies))
+        spots = sorted(spots.union(self.line, *self.skies, *sum(self.flanks, [])))
         return [(self.picture, spots), (re.sub(r'<use href="#growth-\d"/>', "", self.picture), spots)]
 
     def faults(self, seen, unseen):
@@ -84,6 +96,10 @@ class Film:
         usual_ghost = statistics.median(max(map(seen.get, around(spot))) for spot in large)
         if any(seen[spot] <= usual_ghost + 50 for spot in self.line):
             yield "the bright line is dim"
+        for number, hop in enumerate(self.flanks, 1):
+            # A ring of the line's own may cross a few of its flanks.
+            if statistics.median(min(map(seen.get, flank)) for flank in hop) > 128:
+                yield f"the bright line has no dark edge in hop {number}"
         if any(seen[corner] >= seen[middle] / 2 for middle, *corners in self.skies for corner in corners):
             yield "a corner is light"
 
@@ -107,6 +123,7 @@ def altered(picture, pattern, replacement):
 
 starters = [f"--tree {tree} --seed {seed}" for tree in ["willow", "elm", "fern"] for seed in [1, 2, 3]]
 good = {arguments: stone(arguments) for arguments in starters}
+good["a dense crown"] = stone("-", "a -> a 60% left 8, a 60% right 8, a 61%")
 
 # These show that the checks can fail. Each has the fault that must be found in it.
 elm = stone("--tree elm --hops 300")
@@ -116,7 +133,7 @@ spoiled = {
 }
 
 found = judge(good | {name: picture for name, (picture, _) in spoiled.items()})
-for name in good:
-    assert not found[name], f"{name}: {found[name]}"
+complaints = [f"{name}: {fault}" for name in good for fault in found[name]]
+assert not complaints, "\n".join(complaints)
 for name, (_, wanted) in spoiled.items():
     assert any(wanted in fault for fault in found[name]), f"{name} went unnoticed: {found[name]}"
