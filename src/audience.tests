@@ -268,6 +268,20 @@ test "only the last frame has the throw that crossed, which outshines every ghos
   for mark in scenes[6].part("growth") { expect glow(mark.stroke) < 0.65 }
 }
 
+test "the bright line has a dark edge, over all that could crowd it" (any: AnyFilm) {
+  scene = watch(any.river(), any.seed)[6]
+  line = scene.part("crossing").last() else panic("there's no crossing")
+  at = scene.marks.find_last_where(mark => mark.points == line.points and glow(mark.stroke) < 0.1)
+    else panic("nothing dark follows the line")
+  edge = scene.marks[at]
+  expect edge.stroke.alpha > 0.8 and edge.line_width > 3 * line.line_width
+
+  // Only the throw's own marks are painted over it, and of those, not the haze around the stone.
+  for mark in scene.marks[at + 1..] {
+    expect not mark.ids.contains("growth") and not mark.fill.color.starts_with("url(")
+  }
+}
+
 // The solid shapes, topmost first. Pebbles, the stone and the bright line's beads are too small to
 // count.
 fn Scene.ground(self) -> List<Mark> {

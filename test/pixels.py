@@ -96,19 +96,35 @@ class Film:
         usual_ghost = statistics.median(max(map(seen.get, around(spot))) for spot in large)
         if any(seen[spot] <= usual_ghost + 50 for spot in self.line):
             yield "the bright line is dim"
+        if any(seen[corner] >= seen[middle] / 2 for middle, *corners in self.skies for corner in corners):
+            yield "a corner is light"
+        yield from self.edge_faults(seen)
+
+    def edge_faults(self, seen):
         for number, hop in enumerate(self.flanks, 1):
             # A ring of the line's own may cross a few of its flanks.
             if statistics.median(min(map(seen.get, flank)) for flank in hop) > 128:
                 yield f"the bright line has no dark edge in hop {number}"
-        if any(seen[corner] >= seen[middle] / 2 for middle, *corners in self.skies for corner in corners):
-            yield "a corner is light"
 
 
-# Maps each picture's name to a list of what's wrong with it.
-def judge(pictures):
-    films = {name: Film(picture) for name, picture in pictures.items()}
-    painted = iter(darkroom.paint([order for film in films.values() for order in film.orders()]))
-    return {name: list(film.faults(next(painted), next(painted))) for name, film in films.items()}
+# A film with a white sheet for its ghosts, which is as light as any crowd of them could be.
+class Whiteout(Film):
+    def orders(self):
+        sheet = self.picture.replace('<use href="#growth-5"/>', '<rect width="1400" height="1050" fill="#fff"/>')
+        assert sheet != self.picture
+        return [(sheet, sorted(set(self.line).union(*sum(self.flanks, []))))]
+
+    def faults(self, seen):
+        if any(seen[spot] < 220 for spot in self.line):
+            yield "the bright line is dim"
+        yield from self.edge_faults(seen)
+
+
+# Maps each film's name to a list of what's wrong with it.
+def judge(films):
+    orders = {name: film.orders() for name, film in films.items()}
+    painted = iter(darkroom.paint(sum(orders.values(), [])))
+    return {name: list(films[name].faults(*(next(painted) for _ in orders[name]))) for name in films}
 
 
 def stone(arguments, rules=""):
@@ -122,8 +138,14 @@ def altered(picture, pattern, replacement):
 
 
 starters = [f"--tree {tree} --seed {seed}" for tree in ["willow", "elm", "fern"] for seed in [1, 2, 3]]
-good = {arguments: stone(arguments) for arguments in starters}
-good["a dense crown"] = stone("-", "a -> a 60% left 8, a 60% right 8, a 61%")
+good = {arguments: Film(stone(arguments)) for arguments in starters}
+dense = "a -> a 60% left 8, a 60% right 8, a 61%"
+good["a dense crown"] = Film(stone("-", dense))
+
+# These end in a few short hops, one long one, hundreds of tiny ones and a zigzag.
+zigzag = "a -> b 70% left 60\nb -> b 88% right 120 mirror"
+for rules in [dense, "a -> sinks", "wobble 0\nspin left 0\na -> a 98%", zigzag]:
+    good[f"a whiteout of {rules!r}"] = Whiteout(stone("-", rules))
 
 # These show that the checks can fail. Each has the fault that must be found in it.
 elm = stone("--tree elm --hops 300")
@@ -132,7 +154,7 @@ spoiled = {
     "heavy grain": (altered(elm, r'(<feColorMatrix values="[^"]*) [^ "]+"', r'\1 .7"'), "faint"),
 }
 
-found = judge(good | {name: picture for name, (picture, _) in spoiled.items()})
+found = judge(good | {name: Film(picture) for name, (picture, _) in spoiled.items()})
 complaints = [f"{name}: {fault}" for name in good for fault in found[name]]
 assert not complaints, "\n".join(complaints)
 for name, (_, wanted) in spoiled.items():
