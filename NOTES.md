@@ -1,9 +1,8 @@
 # Notes
 
 ## Open questions
-- **Should a dense crown be thinned?** Ghosts that overlap add up. Where thousands sink together,
-  their rings merge into a pale sheet, and at 200,000 hops the bright throw is hard to follow across
-  it. The ghosts could fade as they crowd, or the bright line could have a dark edge.
+- **Should `stone >> mine.rules` be refused?** Only `--out` is checked, so rule 8 doesn't cover a
+  file that the shell opens. `>` has emptied it before the program starts, but `>>` could be caught.
 
 ## Rules that must always hold
 1. Every hop has less energy than the hop before it, so any grammar comes to rest.
@@ -30,6 +29,8 @@
 - The far bank reaches out to the landing and falls back on both sides.
 - The thrower's bank juts out less on a wide river, so that it never covers the shallows.
 - A hop that would swing over a bank or out of the frame is drawn flatter. Its touches don't move.
+- The bright line has a soft dark edge, so that it can be followed across any crowd. That dims the
+  ghosts right beside it. Other ghosts that overlap add up, and a dense crown is a pale sheet.
 - The hop that lands is held back until the large frame.
 - There are always six small frames and three cards. A tree of under five hops' depth is whole
   before the last small frame, and the remaining ones repeat it.

@@ -94,6 +94,8 @@ Only tested:
   three starters at seeds 1 to 3, in Stet's test tab. It's skipped, with the reason, if Chromium is
   missing or won't start. Root can't have Chromium's sandbox, and it's up to you whether to go
   without, by STET_NO_BROWSER_SANDBOX=1.
+- That the bright line has a dark edge from the figure to the bank. test/pixels.py paints it over a
+  dense crown and over pure white, and src/audience.tests finds it in the SVG, with no browser.
 - That an ASCII title fits its card, in Liberation Serif. Other fonts and characters are estimated.
 - Reading rules, a mistake's line, the rules that seeds write, and that the options and the whole
   title reach the film.

@@ -258,8 +258,10 @@ test "only the last frame has the throw that crossed, which outshines every ghos
   scenes = watch(river, any.seed)
   expect scenes[..6].all(scene => scene.part("crossing").is_empty())
 
-  [halo, line] = scenes[6].part("crossing") else panic("the crossing is a line and its halo")
-  expect halo.points == line.points and line.points.size == 4 * river.crossing().size
+  [halo, edge, gleam, line] = scenes[6].part("crossing") else panic("the crossing has four layers")
+  expect [halo, edge, gleam].all(layer => layer.points == line.points)
+  expect glow(halo.stroke) > 0.4 and glow(gleam.stroke) > 0.4
+  expect line.points.size == 4 * river.crossing().size
   for step, at in river.crossing() {
     expect_flight(line.points[4 * step..4 * step + 4], river, at, 0)
   }

@@ -10,17 +10,33 @@ pub fn draw(river: River, camera: Camera) -> Html {
     rings.add(splash(flight.end, min(5 + flight.length() / 5, 46)))
   }
 
+  last = flights[flights.size - 1]
+  rest = resting_place(last)
+
+  // The haze and the wide glow go under the dark edge, so that they can't wash it out. A narrow
+  // gleam goes over it, so that the line still shines.
   """
     <defs>
     <path id="crossing" d="{flights.map(flight => flight.curve()).join("")}"/>
-    <filter id="glow" filterUnits="userSpaceOnUse" x="0" y="0" width="{frame_width}" height="{frame_height}"><feGaussianBlur stdDeviation="7"/></filter>
+    {blur("glow", 9)}
+    {blur("soft", 2.5)}
     </defs>
+    <circle transform="translate({last.end.moved(rest.x, rest.y).text()})" r="70" fill="url(#haze)"/>
     <g fill="none" stroke="#fff" stroke-linecap="round">
-    <use href="#crossing" stroke-width="11" stroke-opacity=".6" filter="url(#glow)"/>
+    <use href="#crossing" stroke-width="24" stroke-opacity=".5" filter="url(#glow)"/>
+    <use href="#crossing" stroke="#15181b" stroke-width="20" stroke-opacity=".85" filter="url(#soft)"/>
+    <use href="#crossing" stroke-width="6" stroke-opacity=".85" filter="url(#soft)"/>
     <use href="#crossing" stroke-width="3.2"/>
     {rings}
     </g>
-    {stone(flights[flights.size - 1])}
+    {stone(last.end, rest)}
+    """
+}
+
+// The filter covers the whole frame, since a straight line's own box has no width.
+fn blur(id: Str, spread: F64) -> Html {
+  """
+    <filter id="{id}" filterUnits="userSpaceOnUse" x="0" y="0" width="{frame_width}" height="{frame_height}"><feGaussianBlur stdDeviation="{spread}"/></filter>
     """
 }
 
@@ -34,14 +50,14 @@ fn splash(at: Spot, radius: F64) -> Html {
     """
 }
 
-// The stone slides a little way up the bank from where it lands, and catches the light.
-fn stone(last: Flight) -> Html {
-  rest = Spot { x: 30 * last.arriving.x, y: 26 }
+// The stone slides a little way up the bank. This is measured from where it lands.
+fn resting_place(last: Flight) -> Spot { Spot { x: 30 * last.arriving.x, y: 26 } }
+
+fn stone(landing: Spot, rest: Spot) -> Html {
   """
-    <g id="stone" transform="translate({last.end.text()})">
+    <g id="stone" transform="translate({landing.text()})">
     <path d="M0,0Q{Spot { x: 0.7 * rest.x, y: 8 }} {rest}" fill="none" stroke="#fff" stroke-width="3" stroke-linecap="round" stroke-dasharray="0 6"/>
     <g transform="translate({rest.text()}) rotate(-6)">
-    <circle r="70" fill="url(#haze)"/>
     <ellipse cx="2" cy="4" rx="16" ry="6" fill="#15181b" opacity=".7"/>
     <ellipse rx="15" ry="6" fill="#fff"/>
     </g>

@@ -13,8 +13,8 @@ import darkroom
 
 SCENES = [1, 2, 3, 5, 6, 7, 9]
 
-# The bright line may cover a ghost that's within this many pixels of its middle.
-LINE_REACH = 6
+# The bright line and its edge may cover a ghost that's within this many pixels of their middle.
+LINE_REACH = 14
 
 
 def numbers(text):
@@ -102,8 +102,9 @@ class Film:
 
     def edge_faults(self, seen):
         for number, hop in enumerate(self.flanks, 1):
-            # A ring of the line's own may cross a few of its flanks.
-            if statistics.median(min(map(seen.get, flank)) for flank in hop) > 128:
+            # In a tight zigzag, some flanks lead into the line's next hop. A ring crosses a few more.
+            outward = [flank for flank in hop if all(math.dist(flank[-1], point) > 7 for point in self.line)]
+            if outward and statistics.median(min(map(seen.get, flank)) for flank in outward) > 128:
                 yield f"the bright line has no dark edge in hop {number}"
 
 
@@ -152,6 +153,7 @@ elm = stone("--tree elm --hops 300")
 spoiled = {
     "heavy waves": (altered(elm, r'fill="(#1e2226)" [^/]*', r'stroke="\1" stroke-width="4"'), "hidden"),
     "heavy grain": (altered(elm, r'(<feColorMatrix values="[^"]*) [^ "]+"', r'\1 .7"'), "faint"),
+    "no edge": (altered(stone("-", dense), r'<use href="#crossing" stroke="[^>]*>', ""), "edge in hop 8"),
 }
 
 found = judge(good | {name: Film(picture) for name, (picture, _) in spoiled.items()})
