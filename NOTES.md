@@ -14,6 +14,7 @@
 7. A mistake in my rules is reported with its line, and never costs me a file.
 8. No run changes a file that reads as rules.
 9. The first card shows my whole title.
+10. Every hop of every film is where it was before.
 
 ## Other rules
 - The figure is at the top of each frame. The stone skips toward the viewer, and the far bank is at

@@ -84,7 +84,8 @@ The proofs about hops stop at the list of them. They don't say which way a hop g
 so not which ones reach the shallows, and they say nothing of the picture.
 
 Only tested:
-- Where hops go: their lengths, and the veer, spin, drift, mirror and wobble.
+- Where hops go: their lengths, and the veer, spin, drift, mirror and wobble. test/pictures.py
+  checks that those of four films haven't moved since earlier versions.
 - All of the drawing. src/audience.tests reads the finished SVG of generated films, of up to 150
   hops. It checks that nothing shifts between frames, that the throw starts at the figure, that each
   ghost and the bright line follow their hops in a paint that shows, that every sinking has a

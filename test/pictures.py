@@ -1,5 +1,6 @@
 #!/usr/bin/env python3
 # Reads the built program's films with a real XML parser, and makes one very large film.
+import hashlib
 import os
 import re
 import subprocess
@@ -34,6 +35,16 @@ for starter in ["willow", "elm", "fern"]:
 
 for seed in range(-5, 25):
     assert check(film("--seed", str(seed))) > 500
+
+# Hops must stay where they are from one version to the next. These are digests of their drawings.
+for arguments, digest in [
+    ("--tree willow", "5a07b6bfb6168dc3"),
+    ("--tree elm", "4130b0e5ae802983"),
+    ("--tree fern", "cd7d3b58fa5311b0"),
+    ("--seed 10", "92fb532d4078243f"),
+]:
+    hops = re.findall(rb'<g id="growth-.*?</g>|<path id="crossing"[^>]*>', film(*arguments.split()), re.S)
+    assert hashlib.sha256(b"".join(hops)).hexdigest()[:16] == digest, f"{arguments}: a hop has changed"
 
 assert film("--seed", "9") == film("--seed", "9")
 assert check(film("-", rules='title <b>"Ash" & \x01 Öl\na -> sinks')) == 0
