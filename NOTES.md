@@ -1,8 +1,7 @@
 # Notes
 
 ## Open questions
-- **Should `stone >> mine.rules` be refused?** Only `--out` is checked, so rule 8 doesn't cover a
-  file that the shell opens. `>` has emptied it before the program starts, but `>>` could be caught.
+None.
 
 ## Rules that must always hold
 1. Every hop has less energy than the hop before it, so any grammar comes to rest.
@@ -12,9 +11,12 @@
 5. The bright throw in the last frame is the one that crossed, from the figure to the bank.
 6. The same rules and seed always make the same film.
 7. A mistake in my rules is reported with its line, and never costs me a file.
-8. No run changes a file that reads as rules.
+8. No run changes a file that reads as rules, among those that the program itself opens to save.
 9. The first card shows my whole title.
 10. Every hop of every film is where it was before.
+11. In the playing film, no hop shows before the one it follows has come down, and the landing comes
+    last. Once drawn, a hop stays where the strip has it, hidden only by the cards and the bright line.
+12. At any moment, the playing film, the still and the cue sheet agree, dust and grain aside.
 
 ## Other rules
 - The figure is at the top of each frame. The stone skips toward the viewer, and the far bank is at
@@ -32,11 +34,19 @@
 - A hop that would swing over a bank or out of the frame is drawn flatter. Its touches don't move.
 - The bright line has a soft dark edge, so that it can be followed across any crowd. That dims the
   ghosts right beside it. Other ghosts that overlap add up, and a dense crown is a pale sheet.
-- The hop that lands is held back until the large frame.
-- There are always six small frames and three cards. A tree of under five hops' depth is whole
+- In the strip, the hop that lands is held back until the large frame.
+- The strip always has six small frames and three cards. A tree of under five hops' depth is whole
   before the last small frame, and the remaining ones repeat it.
 - Distances along the bank are drawn 1.25 times as long, or less if the tree wouldn't fit.
 - A long title is set smaller, and never wrapped or cut.
 - A title's words are set one space apart. A title with no words, as in `title # draft`, is a mistake.
 - A skip with no rule, and a rule, setting or word that's given twice, are mistakes.
 - `--print-rules` onto a file that already holds just those bytes succeeds without writing it.
+- Each hop of a beat takes its own flight time, at an even pace, so the weaker ones come down first.
+- A card doesn't stop the river. A ring that's due to open behind one is open when it lifts.
+- The playing film cuts from shot to shot, with no fades, and its ghosts are lit as in the large frame.
+- The figure follows through for all of the first beat. In a film with no beats, it goes straight
+  from winding up to watching.
+- The bright line's own rings open in half a second too, or sooner if the end comes sooner, since
+  nothing moves after it.
+- A time for `--still` may have leading zeros, and any number of digits.
