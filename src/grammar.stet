@@ -19,7 +19,7 @@ pub data Outcome {
 }
 
 // A rule with no outcomes always sinks.
-pub data Rule { outcomes: List<Outcome> }
+pub data Rule { name: Text, outcomes: List<Outcome> }
 
 // The first rule is the throw.
 pub data Grammar { title: Text?, spin: Degrees, wobble: Wobble, rules: List<Rule> }
@@ -69,8 +69,8 @@ pub fn parse(source: Str) -> Grammar uses nothing {
   var grammar = Grammar { title: none, spin: default_spin, wobble: default_wobble, rules: [] }
   var settings = Set<Text>()
   for line in lines {
-    if line.sides() is some((_, outcomes)) {
-      grammar.rules.push(line.rule(outcomes, names))
+    if line.sides() is some((name, outcomes)) {
+      grammar.rules.push(Rule { name: name.trim(), outcomes: line.outcomes(outcomes, names) })
       continue
     }
 
@@ -154,9 +154,9 @@ fn Line.mistake(self, problem: Problem, word: Str = "") -> Mistake {
   Mistake { line: @number, problem, word }
 }
 
-fn Line.rule(self, outcomes: Str, names: Map<Text, Size>) -> Rule {
-  if outcomes.trim() == "sinks" { return Rule { outcomes: [] } }
-  Rule { outcomes: outcomes.split(',').map(text => @outcome(text.words().list(), names)) }
+fn Line.outcomes(self, outcomes: Str, names: Map<Text, Size>) -> List<Outcome> {
+  if outcomes.trim() == "sinks" { return [] }
+  outcomes.split(',').map(text => @outcome(text.words().list(), names))
 }
 
 // Reads the words of an outcome, such as `veer 60% left 30 spin right 5`.

@@ -9,6 +9,7 @@ test "reads settings, rules and every word of an outcome" {
     veer->sinks
     """
   leap = Rule {
+    name: "leap",
     outcomes: [
       Outcome { rule: 0, keeps: 80 },
       Outcome { rule: 1, keeps: 60, veer: -30, mirrors: true },
@@ -16,13 +17,13 @@ test "reads settings, rules and every word of an outcome" {
     ],
   }
 
-  expect parse(source)
-    == Grammar { title: "The Old Oak", spin: -7, wobble: 0, rules: [leap, Rule { outcomes: [] }] }
+  veer = Rule { name: "veer", outcomes: [] }
+  expect parse(source) == Grammar { title: "The Old Oak", spin: -7, wobble: 0, rules: [leap, veer] }
 }
 
 test "a stone spins and wobbles a little unless the rules say otherwise" {
   expect parse("a -> sinks")
-    == Grammar { title: none, spin: 3, wobble: 4, rules: [Rule { outcomes: [] }] }
+    == Grammar { title: none, spin: 3, wobble: 4, rules: [Rule { name: "a", outcomes: [] }] }
 }
 
 expect parse("\u{feff}a -> a 50%\r\n") == parse("a -> a 50%")
@@ -138,8 +139,9 @@ test "a title keeps every word up to its comment, and changes nothing else" (dra
 
 test "a rule can be named title" {
   start = each("title -> ", "title ->", "title->", "title-> ")
+  rule = Rule { name: "title", outcomes: [Outcome { rule: 0, keeps: 70, veer: -20 }] }
   expect parse("title Here -> There\n{start}title 70% left 20 #a rule named title\n")
-    == Grammar { ..parse("a -> a 70% left 20"), title: "Here -> There" }
+    == Grammar { title: "Here -> There", spin: 3, wobble: 4, rules: [rule] }
 }
 
 test "outside a title, any # starts a comment" (word: Word) {

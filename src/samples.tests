@@ -17,10 +17,10 @@ pub fn AnyGrammar.grammar(self) -> Grammar {
     title: none,
     spin: @spin,
     wobble: @wobble,
-    rules: [rule(@first), rule(@second), rule(@third)],
+    rules: [rule("first", @first), rule("second", @second), rule("third", @third)],
   }
 }
 
-fn rule(outcomes: [Outcome]) -> Rule {
-  Rule { outcomes: outcomes.map(outcome => Outcome { ..outcome, rule: outcome.rule % 3 }) }
+fn rule(name: Str, outcomes: [Outcome]) -> Rule {
+  Rule { name, outcomes: outcomes.map(outcome => Outcome { ..outcome, rule: outcome.rule % 3 }) }
 }
