@@ -2,6 +2,7 @@
 import cli
 import io
 import system
+import ./cues
 import ./film
 import ./grammar
 import ./river { River }
@@ -15,9 +16,12 @@ data Options {
   tree: Starter?,          // use a starter's rules
   seed: Int = 1,           // decides the wobble, and writes the rules if none are given
   hops: HopLimit = 3000,   // the most hops to grow
-  print_rules: Bool,       // write the rules, to edit them, instead of the film
+  cues: Bool,              // write the playing film's cue sheet instead of the strip
+  print_rules: Bool,       // write the rules, to edit them, instead of the strip
   out: cli.File?,          // save to this file instead of printing
-} where rules is none or tree is none, "give either RULES or --tree, and not both"
+}
+  where rules is none or tree is none, "give either RULES or --tree, and not both",
+    not (cues and print_rules), "give only one of --cues and --print-rules"
 
 Options is cli.Cli {
   rules as "RULES", tree as "-t --tree", seed as "-s --seed", out as "-o --out"
@@ -67,14 +71,15 @@ claim never uses files except [files.read, io.save_or_print]
 claim never uses Clock except [io.save_or_print]
 claim never uses Random except [io.save_or_print]
 
+fn filmed(rules: grammar.Grammar, options: Options) -> Text {
+  river = River(rules, options.seed, options.hops)
+  if options.cues { cues.sheet(river, rules) } else { film.svg(river, rules.title, options.seed) }
+}
+
 fn run(options: Options) {
   source = chosen_rules(options)
   rules = grammar.parse(source) catch mistake { fail Failure.bad_rules(mistake.describe()) }
-  output = if options.print_rules {
-    source
-  } else {
-    film.svg(River(rules, options.seed, options.hops), rules.title, options.seed)
-  }
+  output = if options.print_rules { source } else { filmed(rules, options) }
 
   // This look comes last, since rules may have been saved there while a large film was made.
   out = options.out?.path()

@@ -30,6 +30,14 @@ test "the title, the seed and the limit all reach the film" with scenarios {
   })
 }
 
+test "the rules, the seed and the limit all reach the cue sheet" with scenarios {
+  rules = grammar.parse(fork)
+  with_tool(() => {
+    expect run_command("fork --cues --seed 5 --hops 20")
+      == CommandResult { stdout: cues.sheet(River(rules, 5, 20), rules) }
+  })
+}
+
 test "the first card shows a title that has a # or an arrow" with scenarios {
   (written, shown) = each(
     ("Opus #2", "Opus #2"),
@@ -146,6 +154,7 @@ test "each other failure has its exit code" with scenarios {
     expect run_command("x")
       == CommandResult { exit_code: 2, stderr: "stone: \"x\": no such file or folder\n" }
     expect run_command("fork --tree elm").exit_code == 2
+    expect run_command("fork --cues --print-rules").exit_code == 2
     expect run_command("fork --hops 0").exit_code == 2
     expect run_command("fork --hops 3 -o nowhere/new.svg").exit_code == 3
   })

@@ -156,3 +156,13 @@ pub fn River.ways(self) -> List<Int> {
 
   ways
 }
+
+// For each hop, how many hops leave from its touch.
+pub fn River.follower_counts(self) -> List<Int> {
+  var counts = List.filled(@hops.size, 0)
+  for hop in @hops {
+    if hop.parent is some(parent) { counts[parent] += 1 }
+  }
+
+  counts
+}

@@ -1,0 +1,108 @@
+import ./tree
+
+fn expect_sheet(source: Str, limit: tree.HopLimit, expected: Str) {
+  rules = grammar.parse("wobble 0\nspin left 0\n{source}")
+  expect sheet(River(rules, 1, limit), rules) == "{expected}\n"
+}
+
+test "a fork's card interrupts the beats, and the bright hops name their rules" {
+  rules = """
+    leap -> long 80%, veer 51% left 40, plop 30% right 60
+    long -> plop 90%, plop 25% right 30
+    veer -> plop 50% left 10
+    plop -> sinks
+    """
+  expect_sheet(rules, 3000, """
+    0.0 title
+    4.0 one stone
+    6.0 beat 1: 1 flying, 0 sinking
+    8.0 card: every way
+    11.0 beat 2: 3 flying, 1 sinking
+    12.6 beat 3: 2 flying, 2 sinking
+    13.2 stillness
+    15.2 card: one way
+    18.2 bright 1: leap
+    20.2 bright 2: long
+    21.8 bright 3: plop
+    23.3 end
+    """)
+}
+
+test "a stone that never forks has no card among its beats" {
+  rules = """
+    a -> b 50%
+    b -> c 50%
+    c -> sinks
+    """
+  expect_sheet(rules, 3000, """
+    0.0 title
+    4.0 one stone
+    6.0 beat 1: 1 flying, 0 sinking
+    8.0 beat 2: 1 flying, 0 sinking
+    9.0 stillness
+    11.0 card: one way
+    14.0 bright 1: a
+    16.0 bright 2: b
+    17.0 bright 3: c
+    17.5 end
+    """)
+}
+
+test "a throw that lands leaves no beats" {
+  rules = "home -> home 80% left 30 drift 100%, home 80% right 30 drift 100%"
+  expect_sheet(rules, 3000, """
+    0.0 title
+    4.0 one stone
+    6.0 stillness
+    8.0 card: one way
+    11.0 bright 1: home
+    13.0 end
+    """)
+}
+
+test "a hop sinks where the limit stops the tree, whatever its rule says" {
+  rules = "a -> a 70% left 20, a 60% right 30"
+  expect_sheet(rules, 7, """
+    0.0 title
+    4.0 one stone
+    6.0 beat 1: 1 flying, 0 sinking
+    8.0 card: every way
+    11.0 beat 2: 2 flying, 0 sinking
+    12.4 beat 3: 3 flying, 3 sinking
+    13.4 stillness
+    15.4 card: one way
+    18.4 bright 1: a
+    20.4 bright 2: a
+    21.8 bright 3: a
+    22.7 end
+    """)
+}
+
+test "a fork counts the hop that lands, and a hop that falls short takes its whole time" {
+  rules = """
+    throw -> glide 99%
+    glide -> back 99% left 180, out 1%
+    back -> back 99%
+    out -> sinks
+    """
+  expect_sheet(rules, 3000, """
+    0.0 title
+    4.0 one stone
+    6.0 beat 1: 1 flying, 0 sinking
+    8.0 beat 2: 1 flying, 0 sinking
+    10.0 card: every way
+    13.0 beat 3: 1 flying, 0 sinking
+    15.0 beat 4: 1 flying, 1 sinking
+    17.0 stillness
+    19.0 card: one way
+    22.0 bright 1: throw
+    24.0 bright 2: glide
+    26.0 bright 3: out
+    26.1 end
+    """)
+}
+
+test "numbers have no commas" {
+  rules = grammar.parse("a -> a 70% left 20, a 70% right 20\nwobble 0")
+  expect sheet(River(rules, 1, 2047), rules).contains(" beat 11: 1023 flying, 1023 sinking\n")
+}
