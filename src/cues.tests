@@ -1,4 +1,5 @@
-import ./tree
+import ./samples { AnyGrammar, SmallLimit }
+import ./tree { Hop }
 
 fn expect_sheet(source: Str, limit: tree.HopLimit, expected: Str) {
   rules = grammar.parse("wobble 0\nspin left 0\n{source}")
@@ -105,4 +106,51 @@ test "a fork counts the hop that lands, and a hop that falls short takes its who
 test "numbers have no commas" {
   rules = grammar.parse("a -> a 70% left 20, a 70% right 20\nwobble 0")
   expect sheet(River(rules, 1, 2047), rules).contains(" beat 11: 1023 flying, 1023 sinking\n")
+}
+
+// The shots' lengths in tenths and their names, worked out slowly from the rules for each shot.
+fn slow_shots(river: River, rules: Grammar) -> List<(Int, Text)> {
+  var shots: List<(Int, Text)> = [(40, "title"), (20, "one stone")], has_forked = false
+  indexes = List.filled_by(river.hops.size, at => at)
+  for number in 1..=river.hops.size {
+    flying = indexes.filter(at => at != river.winner and river.hops[at].number == number)
+    length = flying.map(at => slow_flight_time(river.hops[at])).max() else continue
+    followers = flying.map(at => river.hops.count(hop => hop.parent == at))
+    shots.push(
+      (length, "beat {number}: {flying.size} flying, {followers.count(n => n == 0)} sinking")
+    )
+    if not has_forked and followers.any(n => n >= 2) {
+      shots.push((30, "card: every way"))
+      has_forked = true
+    }
+  }
+
+  shots.append([(20, "stillness"), (30, "card: one way")])
+  for step, at in river.crossing() {
+    hop = river.hops[at]
+    shots.push((slow_flight_time(hop), "bright {step + 1}: {rules.rules[hop.stone.rule].name}"))
+  }
+
+  shots + [(0, "end")]
+}
+
+fn slow_flight_time(hop: Hop) -> Int {
+  var tenths = 0
+  while tenths * 50_000 < hop.energy { tenths += 1 }
+  tenths
+}
+
+test "any film's cue sheet has the shots that a slow count gives" (
+  any: AnyGrammar,
+  seed: Int,
+  limit: SmallLimit,
+) {
+  river = River(any.grammar(), seed, limit)
+  var expected = "", time = 0
+  for (length, name) in slow_shots(river, any.grammar()) {
+    expected.add("{(F64(time) / 10).to_fixed(1)} {name}\n")
+    time += length
+  }
+
+  expect sheet(river, any.grammar()) == expected
 }

@@ -21,32 +21,106 @@ pub data Schedule {
 // It's 2 seconds times the hop's share of the throw's energy, rounded up to a tenth.
 fn flight_time(energy: Energy) -> Int { (20 * energy).ceil_div(throw_energy) }
 
+// The first shot begins the film, each of the others begins as the one before ends, and so does
+// `end`.
+spec fn is_unbroken(shots: [Shot], end: Int) -> Bool {
+  shots.size >= 1
+    and shots[0].span.start == 0
+    and shots[shots.size - 1].span.end == end
+    and every at in 1..shots.size { shots[at].span.start == shots[at - 1].span.end }
+}
+
+// Whether `flight` is the fewest tenths that cover 2 seconds times the hop's share of the energy.
+spec fn takes_flight_time(flight: Span, energy: Int) -> Bool {
+  tenths = flight.end - flight.start
+  (tenths - 1) * 1_000_000 < 20 * energy <= tenths * 1_000_000
+}
+
+// Whether a shot of `subject` begins with `flight`, and sees it to its end.
+spec fn is_filmed(flight: Span, subject: Subject, shots: [Shot]) -> Bool {
+  any shot in shots {
+    shot.subject == subject and shot.span.start == flight.start and flight.end <= shot.span.end
+  }
+}
+
 pub fn Schedule.new(river: River) -> Schedule uses nothing {
+  claim is_unbroken(result.shots, result.end)
+  claim result.flights.size == river.hops.size
+  claim every at, hop in river.hops { takes_flight_time(result.flights[at], hop.energy) }
+
+  // Each ghost flies in its beat, and the hop that lands flies in a bright shot.
+  claim every at, hop in river.hops {
+    subject = if at == river.winner { Subject.bright(at) } else { Subject.beat(hop.number) }
+    is_filmed(result.flights[at], subject, result.shots)
+  }
+
+  // No hop takes off before the one that it follows has come down.
+  claim every at, hop in river.hops {
+    if hop.parent is some(parent) { result.flights[parent].end <= result.flights[at].start }
+  }
+
+  // The landing comes last.
+  claim result.flights[river.winner].end == result.end
+  claim every at, flight in result.flights {
+    if at != river.winner { flight.end < result.flights[river.winner].start }
+  }
+
   var schedule = Schedule { shots: [], end: 0, flights: [] }
   schedule.add(:title, 40)
   schedule.add(:one_stone, 20)
 
+  lengths = beat_lengths(river)
   fork = first_fork(river)
-  var takeoffs = List<Int>()
-  for index, length in beat_lengths(river) {
-    takeoffs.push(schedule.end)
+  var beats = List<Span>()
+  for index, length in lengths {
+    invariant is_unbroken(schedule.shots, schedule.end) and beats.size == index
+    invariant every n, span in beats {
+      span.end == span.start + lengths[n]
+        and span.end <= schedule.end
+        and schedule.shots.has(Shot { subject: :beat(n + 1), span })
+    }
+
+    invariant every n in 1..beats.size { beats[n - 1].end <= beats[n].start }
+
     schedule.add(:beat(index + 1), length)
+    beats.push(schedule.latest().span)
     if fork == index + 1 { schedule.add(:every_way, 30) }
   }
 
   schedule.add(:stillness, 20)
   schedule.add(:one_way, 30)
-  for at in river.crossing() {
+  crossing = river.crossing()
+  for step, at in crossing {
+    invariant is_unbroken(schedule.shots, schedule.end)
+    invariant every n, span in beats {
+      span.end < schedule.latest().span.start
+        and schedule.shots.has(Shot { subject: :beat(n + 1), span })
+    }
+
+    invariant schedule.latest().span.start <= schedule.end
+    invariant if step > 0 {
+      schedule.latest().subject == :bright(crossing[step - 1])
+        and schedule.latest().span.start + flight_time(river.hops[crossing[step - 1]].energy)
+          == schedule.end
+    }
+
     schedule.add(:bright(at), flight_time(river.hops[at].energy))
   }
 
+  schedule.flights = flights(river, beats, schedule.latest().span)
+  schedule
+}
+
+fn Schedule.latest(self) -> Shot { @shots[@shots.size - 1] }
+
+fn flights(river: River, beats: [Span], landing: Span) -> List<Span> {
+  var flights = List<Span>()
   for at, hop in river.hops {
-    time = flight_time(hop.energy)
-    start = if at == river.winner { schedule.end - time } else { takeoffs[hop.number - 1] }
-    schedule.flights.push(Span { start, end: start + time })
+    start = if at == river.winner { landing.start } else { beats[hop.number - 1].start }
+    flights.push(Span { start, end: start + flight_time(hop.energy) })
   }
 
-  schedule
+  flights
 }
 
 fn Schedule.add(edit self, subject: Subject, length: Int) {
@@ -56,6 +130,13 @@ fn Schedule.add(edit self, subject: Subject, length: Int) {
 
 // How long each beat lasts, from the first. Every ghost follows a ghost, so none of these is empty.
 fn beat_lengths(river: River) -> List<Int> {
+  claim every length in result { length >= 0 }
+  claim every at, hop in river.hops {
+    if at != river.winner {
+      1 <= hop.number <= result.size and flight_time(hop.energy) <= result[hop.number - 1]
+    }
+  }
+
   var lengths = List<Int>()
   for at, hop in river.hops {
     if at == river.winner { continue }
