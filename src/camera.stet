@@ -1,4 +1,5 @@
 // Where things go in a frame. One camera films every frame, so nothing moves between them.
+import ./curve { Curve }
 import ./river { River }
 import ./tree { Point, shallows }
 
@@ -100,11 +101,11 @@ fn Camera.direction(self, heading: F64) -> Spot {
 
 pub fn Flight.length(self) -> F64 { @start.distance(@end) }
 
-// Path data for the curve, with each end moved sideways by the given distance.
-pub fn Flight.curve(self, start_offset: F64 = 0, end_offset: F64 = 0) -> Text {
+// The curve, with each end moved sideways by the given distance.
+pub fn Flight.curve(self, start_offset: F64 = 0, end_offset: F64 = 0) -> Curve {
   start = @start.moved(@leaving.y * start_offset, -@leaving.x * start_offset)
   end = @end.moved(@arriving.y * end_offset, -@arriving.x * end_offset)
   after_start = start.moved(@leaving.x * @start_reach, @leaving.y * @start_reach)
   before_end = end.moved(-@arriving.x * @end_reach, -@arriving.y * @end_reach)
-  "M{start}C{after_start} {before_end} {end}"
+  Curve { start, after_start, before_end, end }
 }

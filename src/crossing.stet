@@ -17,7 +17,7 @@ pub fn draw(river: River, camera: Camera) -> Html {
   // gleam goes over it, so that the line still shines.
   """
     <defs>
-    <path id="crossing" d="{flights.map(flight => flight.curve()).join("")}"/>
+    <path id="crossing" d="{flights.map(flight => flight.curve().text()).join("")}"/>
     {blur("glow", 9)}
     {blur("soft", 2.5)}
     </defs>
