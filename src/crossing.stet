@@ -1,35 +1,55 @@
 // Draws the one throw that crossed, bright among its ghosts.
 import markup
 import ./camera { Camera, Flight, Spot, frame_height, frame_width, tenths }
+import ./curve { Curve }
 import ./river { River }
 
-pub fn draw(river: River, camera: Camera) -> Html {
-  flights = river.crossing().map(at => camera.flight(river, at))
-  var rings: Html = ""
-  for flight in flights[..flights.size - 1] {
-    rings.add(splash(flight.end, min(5 + flight.length() / 5, 46)))
-  }
+// What's drawn of the throw. The playing film gives each of these its own time.
+pub data Parts {
+  line: Html,            // This is a path with the id crossing.
+  splashes: List<Html>,  // There's one for each hop but the last.
+  haze: Html,
+  stone: Html,
+}
 
+pub fn draw(river: River, camera: Camera) -> Html { parts(river, camera).drawing() }
+
+pub fn parts(river: River, camera: Camera) -> Parts {
+  flights = river.crossing().map(at => camera.flight(river, at))
   last = flights[flights.size - 1]
   rest = resting_place(last)
+  Parts {
+    line: line(flights.map(flight => flight.curve())),
+    splashes: flights[..flights.size - 1].map(flight => splash(flight)),
+    haze: """
+      <circle transform="translate({last.end.moved(rest.x, rest.y).text()})" r="70" fill="url(#haze)"/>
+      """,
+    stone: stone(last.end, rest),
+  }
+}
 
+pub fn line(curves: [Curve]) -> Html {
+  "<path id=\"crossing\" d=\"{curves.map(curve => curve.text()).join("")}\"/>"
+}
+
+pub fn Parts.drawing(self) -> Html {
   // The haze and the wide glow go under the dark edge, so that they can't wash it out. A narrow
   // gleam goes over it, so that the line still shines.
   """
     <defs>
-    <path id="crossing" d="{flights.map(flight => flight.curve().text()).join("")}"/>
+    {@line}
     {blur("glow", 9)}
     {blur("soft", 2.5)}
     </defs>
-    <circle transform="translate({last.end.moved(rest.x, rest.y).text()})" r="70" fill="url(#haze)"/>
+    {@haze}
     <g fill="none" stroke="#fff" stroke-linecap="round">
     <use href="#crossing" stroke-width="24" stroke-opacity=".5" filter="url(#glow)"/>
     <use href="#crossing" stroke="#15181b" stroke-width="20" stroke-opacity=".85" filter="url(#soft)"/>
     <use href="#crossing" stroke-width="6" stroke-opacity=".85" filter="url(#soft)"/>
     <use href="#crossing" stroke-width="3.2"/>
-    {rings}
+    {@splashes}
     </g>
-    {stone(last.end, rest)}
+    {@stone}
     """
 }
 
@@ -40,9 +60,10 @@ fn blur(id: Str, spread: F64) -> Html {
     """
 }
 
-fn splash(at: Spot, radius: F64) -> Html {
+fn splash(flight: Flight) -> Html {
+  radius = min(5 + flight.length() / 5, 46)
   """
-    <g transform="translate({at.text()})">
+    <g transform="translate({flight.end.text()})">
     <ellipse rx="{tenths(radius)}" ry="{tenths(radius * 0.34)}" stroke-opacity=".55"/>
     <ellipse rx="{tenths(radius * 0.58)}" ry="{tenths(radius * 0.2)}" stroke-width="1.5"/>
     <circle r="{tenths(1.5 + radius / 12)}" fill="#fff"/>

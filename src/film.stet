@@ -1,4 +1,4 @@
-// Puts the film together, frame by frame.
+// Puts the strip together, frame by frame.
 //
 // Each hop is drawn once, as part of the growth that's new in one frame. Later frames refer to that
 // same drawing, and so they can't show it anywhere else.
@@ -11,28 +11,14 @@ import ./ghosts
 import ./reel
 import ./river { River }
 import ./scenery { Pose }
+import ./stage { Light, faded, spreading }
 import ./stock { Frame }
-
-const title = "Every Way the Stone Went"
 
 pub fn svg(river: River, subtitle: Text?, seed: Int) -> Text uses nothing {
   camera = Camera(river)
   cuts = reel.cuts(river)
   var rng = random.new(seed)
-
-  // Only the water is behind the tree, so nothing of the tree can show on land or in the sky.
-  horizon = scenery.horizon(camera.thrower, edit rng)
-  shared: Html = """
-    {ghosts.marks}{scenery.paints}{scenery.figure_parts}{cards.border()}
-    <g id="backdrop">{scenery.water(edit rng)}</g>
-    <g id="foreground">
-    {horizon}
-    {scenery.wavelets(edit rng)}
-    {scenery.near_bank(camera.shallows_edge(), edit rng)}
-    {scenery.far_bank(camera.spot(river.hops[river.winner].end), edit rng)}
-    </g>
-    {growth(river, camera, cuts)}
-    """
+  shared: Html = "{stage.shared(river, camera, edit rng)}\n{growth(river, camera, cuts)}"
 
   var small: List<Frame> = [Frame { picture: cards.opening(subtitle, seed) }]
   for frame, cut in cuts {
@@ -51,7 +37,7 @@ pub fn svg(river: River, subtitle: Text?, seed: Int) -> Text uses nothing {
     caption: "across in {river.hops[river.winner].number.with_noun("hop", "hops")}",
   }
 
-  stock.print(title, shared, small, large, edit rng).xml()
+  stock.print(stage.title, shared, small, large, edit rng).xml()
 }
 
 // For each small frame after the first, the hops that are new in it.
@@ -70,22 +56,11 @@ fn growth(river: River, camera: Camera, cuts: [Int]) -> List<Html> {
   layers
 }
 
-// How the ghosts are lit. A small frame needs thicker lines.
-data Light { line_width: F64, brightness: F64 }
-
-const spreading = Light { line_width: 1.5, brightness: 1 }
-const faded = Light { line_width: 0.75, brightness: 0.9 }
-
 // The river, with all the growth up to that of `frame`.
 fn scene(camera: Camera, frame: Int, pose: Pose, light: Light) -> Html {
   var layers = List<Html>()
   for layer in 1..=frame { layers.push("<use href=\"#growth-{layer}\"/>") }
-  """
-    <use href="#backdrop"/>
-    <g fill="none" stroke="#dfe6ea" stroke-opacity=".45" stroke-linecap="round" stroke-width="{light.line_width}" opacity="{light.brightness}">{layers}</g>
-    <use href="#foreground"/>
-    {scenery.figure(camera.thrower, pose)}
-    """
+  stage.scene(Html.join(layers), light, scenery.figure(camera.thrower, pose))
 }
 
 table pose_in(frame: Int) -> Pose {

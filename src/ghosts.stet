@@ -2,12 +2,13 @@
 import markup
 import random
 import ./camera { Camera, Flight, Spot, tenths }
+import ./curve { Curve }
 import ./river { River }
 
 const trunk_width = 44.0
 const thread_gap = 1.5
 
-// The marks that `draw` refers to. Rings are flattened, since the water is seen at a slant.
+// The drawing of each Mark. Rings are flattened, since the water is seen at a slant.
 pub const marks: Html = """
   <g id="blossom">
   <ellipse rx="10" ry="5" stroke-width=".25"/>
@@ -17,9 +18,36 @@ pub const marks: Html = """
   <ellipse id="touch" rx="10" ry="3" stroke-width=".3" stroke-opacity=".35"/>
   """
 
-// Returns a drawing for each of the river's hops. That of the hop that lands is empty, since it's
-// no ghost.
+pub type Mark = blossom | touch
+
+// A thread with no width, or a ring with no brightness, has that of the scene's light.
+pub data Thread { curve: Curve, width: F64? = none }
+pub data Ring { mark: Mark, at: Spot, size: F64, brightness: F64? = none }
+pub data Ghost { threads: List<Thread>, ring: Ring }
+
+pub fn Thread.drawing(self) -> Html { "<path d=\"{@curve}\" stroke-width=\"{@width}\"/>" }
+
+// The transform that puts the ring's mark in its place.
+pub fn Ring.placing(self) -> Text { "translate({@at}) scale({@size.round_to(2)})" }
+
+fn Ring.drawing(self) -> Html {
+  "<use href=\"#{@mark}\" transform=\"{@placing()}\" stroke-opacity=\"{@brightness}\"/>"
+}
+
+// Returns a drawing for each of the river's hops. That of the hop that lands is empty.
 pub fn draw(river: River, camera: Camera) -> List<Html> {
+  var drawings = List<Html>.filled(river.hops.size, "")
+  for_each(river, camera, (at, ghost) => {
+    for thread in ghost.threads { drawings[at].add(thread.drawing()) }
+    drawings[at].add(ghost.ring.drawing())
+  })
+
+  drawings
+}
+
+// Calls `visit` with each hop's index and its ghost. The hop that lands is no ghost, and is left
+// out.
+pub fn for_each(river: River, camera: Camera, visit: fn(Size, Ghost)) {
   ways = river.ways()
 
   // As in a real tree, a limb's cross-section is the sum of those of its branches.
@@ -37,38 +65,33 @@ pub fn draw(river: River, camera: Camera) -> List<Html> {
     if widest_child[at] is none { crowds.increment(patch(camera.spot(hop.end))) }
   }
 
-  var drawings = List<Html>()
   for at, hop in river.hops {
+    if at == river.winner { continue }
+
     flight = camera.flight(river, at)
-    var rng = random.new(hop.stone.luck), drawing: Html = ""
-    if at != river.winner {
-      drawing.add(threads(flight, widths[at], widest_child[at] else 0, edit rng))
-      drawing.add(
-        if widest_child[at] is none {
-          blossom(flight.end, neighbors(crowds, flight.end), edit rng)
-        } else {
-          touch(flight.end, 0.3 + widths[at] / 9)
-        }
-      )
+    var rng = random.new(hop.stone.luck)
+    bundle = threads(flight, widths[at], widest_child[at] else 0, edit rng)
+    ring = if widest_child[at] is none {
+      blossom(flight.end, neighbors(crowds, flight.end), edit rng)
+    } else {
+      Ring { mark: :touch, at: flight.end, size: 0.3 + widths[at] / 9 }
     }
 
-    drawings.push(drawing)
+    visit(at, Ghost { threads: bundle, ring })
   }
-
-  drawings
 }
 
 // A hop that many journeys share is a bundle of threads, which reads as bark.
-fn threads(flight: Flight, start_width: F64, end_width: F64, edit rng: random.Rng) -> Html {
+fn threads(flight: Flight, start_width: F64, end_width: F64, edit rng: random.Rng) -> List<Thread> {
   count = (start_width / thread_gap).to_int_clamped(1, 100)
-  if count == 1 { return "<path d=\"{flight.curve()}\"/>" }
+  if count == 1 { return [Thread { curve: flight.curve() }] }
 
-  var bundle: Html = ""
+  var bundle = List<Thread>()
   for thread in 0..count {
     across = (F64(thread) + 0.5) / F64(count) - 0.5
     stray = (rng.float() - 0.5) * 3 / F64(count + 4)
     curve = flight.curve((across + stray) * start_width, (across - stray) * end_width)
-    bundle.add("<path d=\"{curve}\" stroke-width=\"{tenths(0.8 + 1.4 * rng.float())}\"/>")
+    bundle.push(Thread { curve, width: tenths(0.8 + 1.4 * rng.float()) })
   }
 
   bundle
@@ -92,14 +115,8 @@ fn neighbors(crowds: Map<(Int, Int), Int>, spot: Spot) -> Int {
 
 // A blossom opens wide if it has room. In a crowd it's small and faint, or they'd make a white
 // blot.
-fn blossom(at: Spot, crowd: Int, edit rng: random.Rng) -> Html {
-  size = ((0.6 + 0.9 * rng.float().powi(2)) * 2.3 / F64(crowd).pow(0.24)).round_to(2)
+fn blossom(at: Spot, crowd: Int, edit rng: random.Rng) -> Ring {
+  size = (0.6 + 0.9 * rng.float().powi(2)) * 2.3 / F64(crowd).pow(0.24)
   brightness = min(0.75, 2.4 / F64(crowd).pow(0.6)).round_to(3)
-  """
-    <use href="#blossom" transform="translate({at.text()}) scale({size})" stroke-opacity="{brightness}"/>
-    """
-}
-
-fn touch(at: Spot, size: F64) -> Html {
-  "<use href=\"#touch\" transform=\"translate({at.text()}) scale({size.round_to(2)})\"/>"
+  Ring { mark: :blossom, at, size, brightness }
 }
