@@ -14,25 +14,25 @@ import ./tree { Point }
 const rounding = 0.1
 
 // Rules that are wholly random seldom make a deep tree, so the program's own are tried too.
-type Rules = random(AnyGrammar) | starter(Starter) | from_seed
-data AnyFilm { rules: Rules, seed: Int, limit: SmallLimit }
+pub type Rules = random(AnyGrammar) | starter(Starter) | from_seed
+pub data AnyFilm { rules: Rules, seed: Int, limit: SmallLimit }
 
-fn AnyFilm.river(self) -> River {
-  rules = match @rules {
+fn AnyFilm.river(self) -> River { River(@grammar(), @seed, @limit) }
+
+pub fn AnyFilm.grammar(self) -> Grammar {
+  match @rules {
     :random(any) => any.grammar()
     :starter(starter) => grammar.parse(starters.rules(starter))
     :from_seed => grammar.parse(seeded.rules(@seed))
   }
-
-  River(rules, @seed, @limit)
 }
 
 // A frame that shows the river. Its marks are measured from its own corner, as if it were 1,400 by
 // 1,050.
-data Scene { marks: List<Mark>, caption: Text }
+pub data Scene { marks: List<Mark>, caption: Text }
 
 // The six small scenes, and then the large one.
-fn watch(river: River, seed: Int) -> List<Scene> {
+pub fn watch(river: River, seed: Int) -> List<Scene> {
   page = svg.view(film.svg(river, none, seed))
   [1, 2, 3, 5, 6, 7, 9].map(frame => Scene(page.windows[frame], page.marks))
 }
@@ -55,7 +55,7 @@ fn Scene.new(window: Window, outside: [Mark]) -> Scene {
   }
 }
 
-fn Scene.part(self, id: Str) -> List<Mark> { @marks.filter(mark => mark.ids.contains("/{id}")) }
+pub fn Scene.part(self, id: Str) -> List<Mark> { @marks.filter(mark => mark.ids.contains("/{id}")) }
 
 // The spot between the figure's feet. Its legs are the first dark line in the scene.
 fn Scene.feet(self) -> Spot {
@@ -63,7 +63,7 @@ fn Scene.feet(self) -> Spot {
   middle(legs.points.filter(point => point.y > 190))
 }
 
-fn middle(points: [Spot]) -> Spot {
+pub fn middle(points: [Spot]) -> Spot {
   count = F64(points.size)
   Spot { x: points.sum(point => point.x) / count, y: points.sum(point => point.y) / count }
 }
@@ -170,9 +170,9 @@ fn expect_flight(curve: [Spot], river: River, at: Size, spread: F64) {
 }
 
 // The drawing of one hop, which is its threads and then the rings where it came down.
-data Ghost { threads: List<Mark> = [], rings: List<Mark> = [] }
+pub data Ghost { threads: List<Mark> = [], rings: List<Mark> = [] }
 
-fn Scene.ghosts(self) -> List<Ghost> {
+pub fn Scene.ghosts(self) -> List<Ghost> {
   var ghosts = List<Ghost>(), was_thread = false
   for mark in @part("growth") {
     is_thread = mark.shape == "path"
@@ -186,7 +186,7 @@ fn Scene.ghosts(self) -> List<Ghost> {
 }
 
 // The indexes of the hops that are ghosts, no more than `depth` along their branches.
-fn ghostly_hops(river: River, depth: Int) -> List<Int> {
+pub fn ghostly_hops(river: River, depth: Int) -> List<Int> {
   List
     .filled_by(river.hops.size, at => at)
     .filter(at => at != river.winner and river.hops[at].number <= depth)
@@ -355,9 +355,9 @@ test "the banks leave every ghost on the water, however wide or narrow the river
 }
 
 // Spots all along a curve of four points.
-fn along(curve: [Spot]) -> List<Spot> {
-  List.filled_by(17, step => {
-    (gone, left) = (F64(step) / 16, 1 - F64(step) / 16)
+pub fn along(curve: [Spot], steps: Size = 16) -> List<Spot> {
+  List.filled_by(steps + 1, step => {
+    (gone, left) = (F64(step) / F64(steps), 1 - F64(step) / F64(steps))
     pulls = [left.powi(3), 3 * left.powi(2) * gone, 3 * left * gone.powi(2), gone.powi(3)]
     var spot = Spot { x: 0, y: 0 }
     for at, pull in pulls { spot = spot.moved(pull * curve[at].x, pull * curve[at].y) }

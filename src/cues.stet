@@ -1,7 +1,7 @@
 // Writes the playing film's cue sheet, which has a line for each shot.
 import ./grammar { Grammar }
 import ./river { River }
-import ./schedule { Schedule }
+import ./schedule { Schedule, Time }
 
 pub fn sheet(river: River, rules: Grammar) -> Text uses nothing {
   schedule = Schedule(river)
@@ -25,7 +25,7 @@ pub fn sheet(river: River, rules: Grammar) -> Text uses nothing {
   lines + line(schedule.end, "end")
 }
 
-fn line(time: Int, name: Str) -> Text { "{time / 10}.{time % 10} {name}\n" }
+fn line(tenths: Int, name: Str) -> Text { "{Time { tenths }} {name}\n" }
 
 data Tally { flying: Int = 0, sinking: Int = 0 }
 

@@ -38,6 +38,22 @@ test "the rules, the seed and the limit all reach the cue sheet" with scenarios 
   })
 }
 
+test "the title, the seed, the limit and the time all reach the still" with scenarios {
+  river = River(grammar.parse(fork), 5, 20)
+  (time, stopped_at) = each(("1", 10), ("12.3", 123), ("end", 9999))
+  with_tool(() => {
+    expect run_command("- --still {time} --seed 5 --hops 20", input: "title Oak\n{fork}")
+      == CommandResult { stdout: movie.svg(river, "Oak", 5, Projector { stopped_at }) }
+  })
+}
+
+test "a still's time has at most one decimal" with scenarios {
+  with_tool(() => {
+    run = run_command("--tree elm --still 7.25")
+    expect run.exit_code == 2 and run.stdout == "" and run.stderr.contains("such as 7 or 7.5")
+  })
+}
+
 test "the first card shows a title that has a # or an arrow" with scenarios {
   (written, shown) = each(
     ("Opus #2", "Opus #2"),
@@ -84,7 +100,8 @@ test "a mistake is reported, and costs no file" with scenarios {
 const refused = CommandResult { exit_code: 2, stderr: "stone: --out would overwrite the rules\n" }
 
 test "my rules aren't replaced by a seed's rules, or by a starter's film" with scenarios {
-  command = each("--seed 10 --print-rules", "--tree elm --hops 20")
+  command =
+    each("--seed 10 --print-rules", "--tree elm --hops 20", "--tree fern --still end", "--cues")
   with_tool(() => {
     expect run_command("{command} -o fork") == refused
     expect read_file("fork") == fork

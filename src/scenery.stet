@@ -186,8 +186,11 @@ pub const figure_parts: Html = """
   <g id="head"><circle r="6.5"/><use href="#hat" y="-4"/></g>
   """
 
+// Where the figure stands, a little way back from the water.
+pub fn feet(thrower: Spot) -> Spot { thrower.moved(0, -10) }
+
 pub fn figure(thrower: Spot, pose: Pose) -> Html {
   """
-    <g transform="translate({thrower.moved(0, -10).text()})" fill="#111315" stroke="#111315" stroke-linecap="round" stroke-linejoin="round">{pose.drawing()}</g>
+    <g transform="translate({feet(thrower).text()})" fill="#111315" stroke="#111315" stroke-linecap="round" stroke-linejoin="round">{pose.drawing()}</g>
     """
 }

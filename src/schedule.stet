@@ -4,6 +4,35 @@
 import ./river { River }
 import ./tree { Energy, throw_energy }
 
+// A time as it's written on a cue sheet or asked of a still, such as 17.2 or `end`.
+pub data Time { tenths: Int } where tenths >= 0
+
+// This is after any film has ended.
+const last_time = Time { tenths: Int.max_value() }
+
+pub Time is Shown {
+  fn text(self) -> Text {
+    if self == last_time { "end" } else { "{@tenths / 10}.{@tenths % 10}" }
+  }
+}
+
+pub Time is FromText {
+  misfit = "must be seconds, such as 7 or 7.5, or the word end"
+
+  fn read(text: Str) -> Time? {
+    if text == "end" { return last_time }
+    (seconds, fraction) = text.cut('.')
+    tenth = fraction else "0"
+    digits = seconds + tenth
+    if seconds.is_empty() or tenth.size != 1 or not digits.bytes.all(byte => byte.is_digit()) {
+      return none
+    }
+
+    // A number that's too large to hold is long after the end.
+    if digits.parse_digits(10) is some(tenths) { Time { tenths } } else { last_time }
+  }
+}
+
 // A span owns the instant of its start, and not that of its end.
 pub data Span { start: Int, end: Int }
 

@@ -34,6 +34,41 @@ pub fn print(title: Str, shared: Html, small: [Frame], large: Frame, edit rng: r
     <svg xmlns="http://www.w3.org/2000/svg" width="{page_width}" height="{top}" viewBox="0 0 {page_width} {top}" font-family="Baskerville, Georgia, 'Liberation Serif', serif" text-anchor="middle">
     <title>{title}</title>
     <defs>
+    {optics(edit rng)}
+    <g id="perforations" fill="#8f9394">{perforations()}</g>
+    {shared}
+    </defs>
+    <rect width="{page_width}" height="{top}" fill="#8f9394"/>
+    {lengths}
+    </svg>
+
+    """
+}
+
+// The whole SVG of a single frame, with no film around it. It has no size, and so it fits any
+// window.
+pub fn screen(title: Str, shared: Html, frame: Frame, edit rng: random.Rng) -> Html {
+  """
+    <svg xmlns="http://www.w3.org/2000/svg" viewBox="0 0 {frame_width} {frame_height}" style="background:#08090a" font-family="Baskerville, Georgia, 'Liberation Serif', serif" text-anchor="middle">
+    <title>{title}</title>
+    <defs>
+    {optics(edit rng)}
+    {shared}
+    </defs>
+    <g class="frame" clip-path="url(#gate)">
+    {frame.picture}
+    <rect width="{frame_width}" height="{frame_height}" fill="url(#corners)"/>
+    {frame.highlight}
+    </g>
+    <rect width="{frame_width}" height="{frame_height}" rx="30" fill="url(#middle)" filter="url(#grain)"/>
+    </svg>
+
+    """
+}
+
+// What every frame is seen through.
+fn optics(edit rng: random.Rng) -> Html {
+  """
     <clipPath id="gate"><rect width="{frame_width}" height="{frame_height}" rx="30"/></clipPath>
     <radialGradient id="corners" r=".72">
     <stop offset=".58" stop-opacity="0"/><stop offset=".75" stop-opacity=".24"/>
@@ -45,13 +80,6 @@ pub fn print(title: Str, shared: Html, small: [Frame], large: Frame, edit rng: r
     <feColorMatrix values="0 0 0 0 .86 0 0 0 0 .89 0 0 0 0 .91 .3 0 0 0 -.09"/>
     <feComposite in2="SourceAlpha" operator="in"/>
     </filter>
-    <g id="perforations" fill="#8f9394">{perforations()}</g>
-    {shared}
-    </defs>
-    <rect width="{page_width}" height="{top}" fill="#8f9394"/>
-    {lengths}
-    </svg>
-
     """
 }
 
@@ -94,7 +122,7 @@ fn length(frames: [Frame], width: Int, edit top: Int, edit rng: random.Rng) -> H
 }
 
 // The scratches and dust that make each frame's own print a little different.
-fn wear(edit rng: random.Rng) -> Html {
+pub fn wear(edit rng: random.Rng) -> Html {
   var marks: Html = ""
   for _ in 0..rng.between(1, 3) {
     top = Spot { x: frame_width * rng.float(), y: frame_height * (rng.float() - 0.6) }

@@ -28,8 +28,10 @@ pub data Page { width: F64, height: F64, windows: List<Window>, marks: List<Mark
 pub fn view(source: Str) -> Page {
   var input = scan.new(source), named = Map<Text, Element>()
   root = read_element(edit input, edit named) catch e { panic("the picture isn't XML: {e}") }
-  (width, height) = (root.number("width"), root.number("height"))
-  if root.attributes.get("viewBox") != "0 0 {width} {height}" { panic("the page is rescaled") }
+  [left, top, width, height] =
+    numbers(root.attributes.get("viewBox") else "") else panic("the page has no view")
+  size = (root.number("width", width), root.number("height", height))
+  if (left, top) != (0, 0) or size != (width, height) { panic("the page is rescaled") }
 
   var page = Page { width, height, windows: [], marks: [] }
   page.draw(root, Pen {}, named)
@@ -138,6 +140,7 @@ fn Pen.inside(self, element: Element, named: Map<Text, Element>) -> Pen {
         (name, amounts) = step.cut('(')
         pen.axes = pen.axes.transformed(name.trim(), numbers(amounts else ""))
       }
+      "style" if value.starts_with("background:") and not value.has(';') => {}
       "d" | "x" | "y" | "width" | "height" | "cx" | "cy" | "r" | "rx" | "ry" => {}
       "xmlns" | "viewBox" | "class" | "href" | "clip-path" | "filter" => {}
       "stroke-linecap" | "stroke-linejoin" | "stroke-dasharray" => {}
@@ -190,6 +193,7 @@ fn Axes.transformed(self, name: Str, amounts: [F64]) -> Axes {
     ("translate", [x, y]) => Axes { ..self, origin: @place(Spot { x, y }) }
     ("scale", [both]) => Axes { ..self, right: @step(both, 0), down: @step(0, both) }
     ("scale", [x, y]) => Axes { ..self, right: @step(x, 0), down: @step(0, y) }
+    ("skewX", [degrees]) => Axes { ..self, down: @step(degrees.to_radians().tan(), 1) }
     ("rotate", [degrees]) => {
       (sin, cos) = (degrees.to_radians().sin(), degrees.to_radians().cos())
       Axes { ..self, right: @step(cos, sin), down: @step(-sin, cos) }

@@ -1,0 +1,145 @@
+// Puts the playing film together, shot by shot, in a single frame.
+import markup
+import random
+import ./camera { Camera, Spot }
+import ./cards
+import ./crossing { Parts }
+import ./ghosts { Mark, Ring, Thread }
+import ./projector { Leg, Projector }
+import ./river { River }
+import ./scenery
+import ./schedule { Schedule, Span }
+import ./stage
+import ./stock { Frame }
+
+// How long a ring takes to open, in tenths of a second.
+const opening_time = 5
+
+pub fn svg(river: River, subtitle: Text?, seed: Int, projector: Projector) -> Text uses nothing {
+  camera = Camera(river)
+  schedule = Schedule(river)
+  var rng = random.new(seed)
+  shared: Html = """
+    {stage.shared(river, camera, edit rng)}
+    {growth(river, camera, schedule, projector)}
+    """
+  frame = Frame {
+    picture: """
+      {stage.scene("<use href=\"#growth\"/>", stage.faded, figure(camera, schedule, projector))}
+      {title_cards(river, subtitle, seed, schedule, projector)}
+      {stock.wear(edit rng)}
+      """,
+    highlight: bright_line(river, camera, schedule, projector),
+  }
+
+  stock.screen(stage.title, shared, frame, edit rng).xml()
+}
+
+// The ghosts that take off together and come down together.
+data Flock { threads: List<Thread> = [], rings: List<Ring> = [] }
+
+// Defines the ghosts. A flock's rings all refer to marks of its own, and so they open as one.
+fn growth(river: River, camera: Camera, schedule: Schedule, projector: Projector) -> Html {
+  var flocks = Map<Span, Flock>()
+  ghosts.for_each(river, camera, (at, ghost) => {
+    edit flock = flocks.get_or_insert(schedule.flights[at], Flock {})
+    flock.threads.extend(ghost.threads)
+    flock.rings.push(ghost.ring)
+  })
+
+  var marks: Html = "", drawings: Html = "", number = 0
+  for flight, flock in flocks {
+    number += 1
+    opening = Span { start: flight.end, end: flight.end + opening_time }
+    for mark in Mark.all {
+      moving = projector.moved(opening, :opening, Spot { x: 0, y: 0 }, "<use href=\"#{mark}\"/>")
+      marks.add("<g id=\"{mark}-{number}\">{moving}</g>\n")
+    }
+
+    var rings: Html = ""
+    for ring in flock.rings {
+      rings.add("""
+        <use href="#{ring.mark}-{number}" transform="{ring.placing()}" stroke-opacity="{ring.brightness}"/>
+        """)
+    }
+
+    drawings.add(projector.traced(flight, flock.threads))
+    drawings.add(projector.from(flight.end, rings))
+  }
+
+  "{marks}<g id=\"growth\">{drawings}</g>"
+}
+
+fn figure(camera: Camera, schedule: Schedule, projector: Projector) -> Html {
+  var poses: Html = "", watch_start = 0
+  for shot in schedule.shots {
+    drawing = match shot.subject {
+      :one_stone => {
+        standing = scenery.figure(camera.thrower, :winding_up)
+        projector.moved(shot.span, :winding_up, scenery.feet(camera.thrower), standing)
+      }
+      :beat(1) => scenery.figure(camera.thrower, :following_through)
+      else => continue
+    }
+
+    poses.add(projector.during(shot.span, drawing))
+    watch_start = shot.span.end
+  }
+
+  watch = Span { start: watch_start, end: schedule.end }
+  poses.add(projector.during(watch, scenery.figure(camera.thrower, :watching)))
+  poses.add(projector.from(schedule.end, scenery.figure(camera.thrower, :waving)))
+  poses
+}
+
+// A card covers the whole scene.
+fn title_cards(
+  river: River,
+  subtitle: Text?,
+  seed: Int,
+  schedule: Schedule,
+  projector: Projector,
+) -> Html {
+  var drawings: Html = ""
+  for shot in schedule.shots {
+    card = match shot.subject {
+      :title => cards.opening(subtitle, seed)
+      :every_way => cards.branching()
+      :one_way => cards.before_crossing(river.ways()[0] - 1)
+      :one_stone | :beat(_) | :stillness | :bright(_) => continue
+    }
+
+    drawings.add(projector.during(shot.span, card))
+  }
+
+  drawings
+}
+
+fn bright_line(river: River, camera: Camera, schedule: Schedule, projector: Projector) -> Html {
+  var legs = List<Leg>()
+  for shot in schedule.shots {
+    if shot.subject is :bright(at) {
+      legs.push(Leg { span: shot.span, curve: camera.flight(river, at).curve() })
+    }
+  }
+
+  whole = crossing.parts(river, camera)
+  var splashes = List<Html>()
+  for step, splash in whole.splashes {
+    // Nothing moves after the end.
+    touch = legs[step].span.end
+    opening = Span { start: touch, end: min(touch + opening_time, schedule.end) }
+    splashes.push(
+      projector.from(touch, projector.moved(opening, :opening, legs[step].curve.end, splash))
+    )
+  }
+
+  timed = Parts {
+    line: projector.route(legs),
+    splashes,
+    haze: projector.from(schedule.end, whole.haze),
+    stone: projector.from(schedule.end, whole.stone),
+  }
+
+  projector.from(legs[0].span.start, timed.drawing())
+}
