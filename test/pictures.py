@@ -46,6 +46,15 @@ for arguments, digest in [
     hops = re.findall(rb'<g id="growth-.*?</g>|<path id="crossing"[^>]*>', film(*arguments.split()), re.S)
     assert hashlib.sha256(b"".join(hops)).hexdigest()[:16] == digest, f"{arguments}: a hop has changed"
 
+# The strip shares its drawing code with the playing film, and mustn't change for that one's sake.
+for arguments, digest in [
+    ("--tree willow", "dd59ff6f9c1a247a"),
+    ("--tree elm", "93de28d4812adfce"),
+    ("--tree fern", "7bfb65a4d00ea075"),
+    ("--seed 10", "75ec1db66d75dfab"),
+]:
+    assert hashlib.sha256(film(*arguments.split())).hexdigest()[:16] == digest, f"{arguments}: the strip has changed"
+
 assert film("--seed", "9") == film("--seed", "9")
 assert check(film("-", rules='title <b>"Ash" & \x01 Öl\na -> sinks')) == 0
 assert check(film("-", "--hops", "200000", rules="a -> a 99% left 20, a 99% right 20")) > 90000
