@@ -5,7 +5,6 @@ import ./camera { Spot }
 import ./cues
 import ./grammar { Grammar }
 import ./movie
-import ./projector { Projector }
 import ./river { River }
 import ./svg { Mark }
 import ./tree { HopLimit }
@@ -14,7 +13,7 @@ import ./tree { HopLimit }
 data Cue { start: Int, name: Text }
 
 // A film, with its cue sheet and the scenes of its strip.
-type Showing { river: River, seed: Int, cues: List<Cue>, strip: List<Scene> }
+type Showing { river: River, seed: Int, cues: List<Cue>, strip: List<Scene>, playing: Text }
 
 fn Showing.new(rules: Grammar, seed: Int, limit: HopLimit) -> Showing {
   river = River(rules, seed, limit)
@@ -24,16 +23,20 @@ fn Showing.new(rules: Grammar, seed: Int, limit: HopLimit) -> Showing {
     Cue { start, name: if rest.starts_with("card") { rest } else { rest.cut(':').0 } }
   })
 
-  Showing { river, seed, cues: sheet, strip: watch(river, seed) }
+  Showing {
+    river,
+    seed,
+    cues: sheet,
+    strip: watch(river, seed),
+    playing: movie.svg(river, none, seed, :playing),
+  }
 }
 
 fn Showing.start_of(self, name: Str) -> Int {
   @cues.first_where(cue => cue.name == name)?.start else panic("there's no cue for {name}")
 }
 
-fn Showing.still(self, time: Int) -> Text {
-  movie.svg(@river, none, @seed, Projector { stopped_at: time })
-}
+fn Showing.still(self, time: Int) -> Text { movie.svg(@river, none, @seed, :stopped_at(time)) }
 
 fn Showing.flight_time(self, at: Size) -> Int { (@river.hops[at].energy + 49_999) / 50_000 }
 
@@ -117,7 +120,8 @@ fn Showing.expect_ghosts(self, scene: Scene, time: Int) {
     expected.extend(ghost.rings.map(ring => shrunk(ring, ring_sizes.get(flown - length) else 1)))
   }
 
-  seen = scene.part("growth").map(mark => if mark.shape == "path" { trail(mark, 1) } else { mark })
+  seen = scene.part("growth")
+    .map(mark => if mark.shape == "path" { trail(mark, mark.drawn) } else { mark })
   expect_marks(seen, expected.map(mark => unzoomed(mark)))
 }
 
@@ -138,7 +142,7 @@ fn Showing.expect_bright_line(self, scene: Scene, time: Int) {
   share = drawn / length_of(layers[0].points)
   expected = layers.map(layer => unzoomed(trail(layer, share)))
   expect_marks(
-    scene.part("crossing").map(layer => trail(layer, 1)),
+    scene.part("crossing").map(layer => trail(layer, layer.drawn)),
     if time >= @start_of("bright 1") { expected } else { [] },
   )
 
@@ -185,14 +189,33 @@ fn Showing.expect_shot(self, scene: Scene, time: Int) {
   }
 }
 
-fn Showing.expect_moment(self, time: Int) {
-  scene = scene_of(svg.view(@still(time)))
-  @expect_shot(scene, time)
-  @expect_ghosts(scene, time)
-  @expect_bright_line(scene, time)
+// Expects the same marks in the same order, but for dust.
+fn expect_same_picture(first: Scene, second: Scene) {
+  marks = [first, second].map(scene => {
+    without_dust(scene.marks)
+      .map(mark => if is_flight(mark) { trail(mark, mark.drawn) } else { mark })
+  })
+
+  expect marks[0].size == marks[1].size
+  for at, mark in marks[0] { expect look_alike(mark, marks[1][at]) }
 }
 
-test "at any moment, the picture has as much of the strip as the cue sheet says" (
+fn is_flight(mark: Mark) -> Bool {
+  mark.shape == "path" and (mark.ids.contains("/growth") or mark.ids.contains("/crossing"))
+}
+
+fn Showing.expect_moment(self, time: Int) {
+  (still, playing) = (scene_of(svg.view(@still(time))), scene_of(svg.view(@playing, time)))
+  for scene in [still, playing] {
+    @expect_shot(scene, time)
+    @expect_ghosts(scene, time)
+    @expect_bright_line(scene, time)
+  }
+
+  expect_same_picture(still, playing)
+}
+
+test "at any moment, the playing film and the still have as much of the strip as the cue sheet says" (
   any: AnyFilm,
   moment: u16,
 ) {
@@ -211,9 +234,9 @@ test "each tenth of a second is right, in a film that forks, one that doesn't, a
 }
 
 // Dust and scratches are faint white lines.
-fn without_dust(marks: [Mark]) -> List<Mark> {
-  marks.filter(mark => not (mark.stroke.color == "#fff" and mark.stroke.alpha < 0.3))
-}
+fn is_dust(mark: Mark) -> Bool { mark.stroke.color == "#fff" and mark.stroke.alpha < 0.3 }
+
+fn without_dust(marks: [Mark]) -> List<Mark> { marks.filter(mark => not is_dust(mark)) }
 
 test "the last picture is the strip's large frame, and it stays" (any: AnyFilm, later: u32) {
   showing = Showing(any.grammar(), any.seed, any.limit)
@@ -231,6 +254,32 @@ test "the last picture is the strip's large frame, and it stays" (any: AnyFilm, 
     } else {
       look_alike(seen[at], mark)
     }
+  }
+}
+
+test "a viewer that can't animate shows the last picture, which is where the film stops" (
+  any: AnyFilm,
+  later: u32,
+) {
+  showing = Showing(any.grammar(), any.seed, any.limit)
+  end = showing.start_of("end")
+  unmoving = svg.view(showing.playing)
+  expect_same_picture(scene_of(unmoving), scene_of(svg.view(showing.still(end))))
+  expect [end, end + 1, end + Int(later)].all(time => svg.view(showing.playing, time) == unmoving)
+}
+
+test "a still has no animation" (any: AnyFilm, time: u8) {
+  still = movie.svg(River(any.grammar(), any.seed, any.limit), none, 1, :stopped_at(time))
+  expect not still.contains("<animate") and not still.contains("<set")
+}
+
+test "the dust changes five times a second until the end, and there's always about as much" {
+  showing = Showing(grammar.parse("a -> b 50%\nb -> sinks"), 1, 9)
+  var before = List<Mark>()
+  for time in 0..showing.start_of("end") {
+    dust = scene_of(svg.view(showing.playing, time)).marks.filter(mark => is_dust(mark))
+    expect 15 <= dust.size <= 17 and (dust != before) == (time % 2 == 0)
+    before = dust
   }
 }
 

@@ -6,7 +6,6 @@ import ./cues
 import ./film
 import ./grammar
 import ./movie
-import ./projector { Projector }
 import ./river { River }
 import ./schedule { Time }
 import ./seeded
@@ -19,14 +18,15 @@ data Options {
   tree: Starter?,          // use a starter's rules
   seed: Int = 1,           // decides the wobble, and writes the rules if none are given
   hops: HopLimit = 3000,   // the most hops to grow
+  play: Bool,              // write a film that plays instead of the strip
   still: Time?,            // write the playing film's picture at so many seconds, or at the end
   cues: Bool,              // write the playing film's cue sheet instead of the strip
   print_rules: Bool,       // write the rules, to edit them, instead of the strip
   out: cli.File?,          // save to this file instead of printing
 }
   where rules is none or tree is none, "give either RULES or --tree, and not both",
-    [still is not none, cues, print_rules].count(is_given => is_given) <= 1,
-    "give only one of --still, --cues and --print-rules"
+    [play, still is not none, cues, print_rules].count(is_given => is_given) <= 1,
+    "give only one of --play, --still, --cues and --print-rules"
 
 Options is cli.Cli {
   rules as "RULES", tree as "-t --tree", seed as "-s --seed", out as "-o --out"
@@ -79,8 +79,9 @@ claim never uses Random except [io.save_or_print]
 fn filmed(rules: grammar.Grammar, options: Options) -> Text {
   river = River(rules, options.seed, options.hops)
   if options.cues { return cues.sheet(river, rules) }
+  if options.play { return movie.svg(river, rules.title, options.seed, :playing) }
   if options.still is some(time) {
-    return movie.svg(river, rules.title, options.seed, Projector { stopped_at: time.tenths })
+    return movie.svg(river, rules.title, options.seed, :stopped_at(time.tenths))
   }
 
   film.svg(river, rules.title, options.seed)

@@ -43,7 +43,43 @@ test "the title, the seed, the limit and the time all reach the still" with scen
   (time, stopped_at) = each(("1", 10), ("12.3", 123), ("end", 9999))
   with_tool(() => {
     expect run_command("- --still {time} --seed 5 --hops 20", input: "title Oak\n{fork}")
-      == CommandResult { stdout: movie.svg(river, "Oak", 5, Projector { stopped_at }) }
+      == CommandResult { stdout: movie.svg(river, "Oak", 5, :stopped_at(stopped_at)) }
+  })
+}
+
+test "the title, the seed and the limit all reach the playing film" with scenarios {
+  river = River(grammar.parse(fork), 5, 20)
+  with_tool(() => {
+    expect run_command("- --play --seed 5 --hops 20 -o old.svg", input: "title Oak\n{fork}")
+      == CommandResult {}
+    expect read_file("old.svg") == movie.svg(river, "Oak", 5, :playing)
+  })
+}
+
+test "only one output can be asked for" with scenarios {
+  outputs = ["--play", "--still end", "--cues", "--print-rules"]
+  (first, second) = each((0, 1), (0, 2), (0, 3), (1, 2), (1, 3), (2, 3))
+  with_tool(() => {
+    run = run_command("--tree elm {outputs[first]} {outputs[second]}")
+    expect run.exit_code == 2 and run.stdout == "" and run.stderr.contains("only one of")
+  })
+}
+
+test "each output has the strip's refusals" with scenarios {
+  output = each("--play", "--still 7", "--cues")
+  with_tool(() => {
+    for command in [
+      "greedy -o old.svg",
+      "fork -o fork",
+      "x",
+      "fork --hops 0",
+      "fork -o nowhere/new",
+    ] {
+      refusal = run_command(command)
+      expect refusal.exit_code != 0 and run_command("{command} {output}") == refusal
+    }
+
+    expect read_file("old.svg") == "an earlier film" and read_file("fork") == fork
   })
 }
 
@@ -171,7 +207,6 @@ test "each other failure has its exit code" with scenarios {
     expect run_command("x")
       == CommandResult { exit_code: 2, stderr: "stone: \"x\": no such file or folder\n" }
     expect run_command("fork --tree elm").exit_code == 2
-    expect run_command("fork --cues --print-rules").exit_code == 2
     expect run_command("fork --hops 0").exit_code == 2
     expect run_command("fork --hops 3 -o nowhere/new.svg").exit_code == 3
   })

@@ -1,7 +1,7 @@
 // Puts the playing film together, shot by shot, in a single frame.
 import markup
 import random
-import ./camera { Camera, Spot }
+import ./camera { Camera }
 import ./cards
 import ./crossing { Parts }
 import ./ghosts { Mark, Ring, Thread }
@@ -12,10 +12,15 @@ import ./schedule { Schedule, Span }
 import ./stage
 import ./stock { Frame }
 
-// How long a ring takes to open, in tenths of a second.
+// How long a ring takes to open, and a scattering of dust stays, in tenths of a second.
 const opening_time = 5
+const wear_time = 2
 
-pub fn svg(river: River, subtitle: Text?, seed: Int, projector: Projector) -> Text uses nothing {
+// There are enough scatterings that the eye doesn't notice them come round again.
+const wear_count = 17
+
+pub fn svg(river: River, subtitle: Text?, seed: Int, projector: Projector) -> Text
+    uses markup.any_html {
   camera = Camera(river)
   schedule = Schedule(river)
   var rng = random.new(seed)
@@ -23,11 +28,12 @@ pub fn svg(river: River, subtitle: Text?, seed: Int, projector: Projector) -> Te
     {stage.shared(river, camera, edit rng)}
     {growth(river, camera, schedule, projector)}
     """
+  wear = List.filled_by(wear_count, _ => stock.wear(edit rng))
   frame = Frame {
     picture: """
       {stage.scene("<use href=\"#growth\"/>", stage.faded, figure(camera, schedule, projector))}
       {title_cards(river, subtitle, seed, schedule, projector)}
-      {stock.wear(edit rng)}
+      {projector.flickering(wear_time, schedule.end, wear)}
       """,
     highlight: bright_line(river, camera, schedule, projector),
   }
@@ -52,7 +58,7 @@ fn growth(river: River, camera: Camera, schedule: Schedule, projector: Projector
     number += 1
     opening = Span { start: flight.end, end: flight.end + opening_time }
     for mark in Mark.all {
-      moving = projector.moved(opening, :opening, Spot { x: 0, y: 0 }, "<use href=\"#{mark}\"/>")
+      moving = projector.moved(opening, :opening, "<use href=\"#{mark}\"/>")
       marks.add("<g id=\"{mark}-{number}\">{moving}</g>\n")
     }
 
@@ -76,7 +82,7 @@ fn figure(camera: Camera, schedule: Schedule, projector: Projector) -> Html {
     drawing = match shot.subject {
       :one_stone => {
         standing = scenery.figure(camera.thrower, :winding_up)
-        projector.moved(shot.span, :winding_up, scenery.feet(camera.thrower), standing)
+        projector.moved_about(scenery.feet(camera.thrower), shot.span, :winding_up, standing)
       }
       :beat(1) => scenery.figure(camera.thrower, :following_through)
       else => continue
@@ -129,9 +135,8 @@ fn bright_line(river: River, camera: Camera, schedule: Schedule, projector: Proj
     // Nothing moves after the end.
     touch = legs[step].span.end
     opening = Span { start: touch, end: min(touch + opening_time, schedule.end) }
-    splashes.push(
-      projector.from(touch, projector.moved(opening, :opening, legs[step].curve.end, splash))
-    )
+    moving = projector.moved_about(legs[step].curve.end, opening, :opening, splash)
+    splashes.push(projector.from(touch, moving))
   }
 
   timed = Parts {

@@ -17,6 +17,7 @@ pub data Mark {
   stroke: Paint,
   line_width: F64,
   words: Text,
+  drawn: F64 = 1,  // The share of a path's length that its first dash covers, if it has only one.
 }
 
 // The marks that are clipped to one rectangle of the page, in the order that they're painted.
@@ -25,9 +26,10 @@ pub data Window { top_left: Spot, bottom_right: Spot, marks: List<Mark> }
 // `marks` has those that are in no window.
 pub data Page { width: F64, height: F64, windows: List<Window>, marks: List<Mark> }
 
-pub fn view(source: Str) -> Page {
+// `time` is in tenths of a second. With none, this is a viewer that can't animate.
+pub fn view(source: Str, time: Int? = none) -> Page {
   var input = scan.new(source), named = Map<Text, Element>()
-  root = read_element(edit input, edit named) catch e { panic("the picture isn't XML: {e}") }
+  root = read_element(edit input, edit named, time) catch e { panic("the picture isn't XML: {e}") }
   [left, top, width, height] =
     numbers(root.attributes.get("viewBox") else "") else panic("the page has no view")
   size = (root.number("width", width), root.number("height", height))
@@ -43,7 +45,7 @@ type Element { name: Text, attributes: Map<Text, Text>, children: List<Element>,
 const name_letters = ascii_set_where(c => c is 'a'..='z' | 'A'..='Z' | '0'..='9' | '-')
 
 // Also adds each element that has an id to `named`.
-fn read_element(edit input: scan.Scanner, edit named: Map<Text, Element>) -> Element {
+fn read_element(edit input: scan.Scanner, edit named: Map<Text, Element>, time: Int?) -> Element {
   input.expect_token("<")
   var element = Element {
     name: input.eat_word(name_letters),
@@ -64,12 +66,48 @@ fn read_element(edit input: scan.Scanner, edit named: Map<Text, Element>) -> Ele
     loop {
       element.words.add(input.eat_until('<').trim())
       if input.eat("</{element.name}>") { break }
-      element.children.push(read_element(edit input, edit named))
+      child = read_element(edit input, edit named, time)
+      if child.name is not "set" | "animate" | "animateTransform" {
+        element.children.push(child)
+      } else if time is some(now) and child.animated_value(now) is some(value) {
+        element.attributes[child.text("attributeName")] = value
+      }
     }
   }
 
   if element.attributes.get("id") is some(id) { named[id] = element }
   element
+}
+
+// What an animation gives its parent's attribute at `time`, or none if it isn't running then.
+fn Element.animated_value(self, time: Int) -> Text? {
+  for key, _ in @attributes {
+    if key is not "attributeName" | "type" | "to" | "values" | "begin" | "dur" | "repeatDur" {
+      panic("an animation's {key} is unknown")
+    }
+  }
+
+  (gone, length) = (time - @tenths("begin"), @tenths("dur"))
+  if not 0 <= gone < if @attributes.has("repeatDur") { @tenths("repeatDur") } else { length } {
+    return none
+  }
+
+  if @name == "set" { return @text("to") }
+  values = @text("values").split(';').list()
+  if @text("attributeName") == "display" { return values[gone % length * values.size / length] }
+
+  (step, rest) = (gone * (values.size - 1) / length, gone * (values.size - 1) % length)
+  (from, to) = (numbers(values[step]), numbers(values[step + 1]))
+  amounts =
+    List.filled_by(from.size, at => "{from[at] + (to[at] - from[at]) * F64(rest) / F64(length)}")
+  if @name == "animate" { amounts.join(" ") } else { "{@text("type")}({amounts.join(" ")})" }
+}
+
+fn Element.text(self, key: Str) -> Text { @attributes.get(key) else panic("a {@name} needs {key}") }
+
+fn Element.tenths(self, key: Str) -> Int {
+  seconds = @text(key).strip_suffix("s") else panic("{key} isn't in seconds")
+  (10 * number(seconds)).round().to_int() else panic("a number is finite")
 }
 
 fn number(text: Str) -> F64 {
@@ -93,10 +131,11 @@ data Pen {
   stroke_opacity: F64 = 1,
   opacity: F64 = 1,
   line_width: F64 = 1,
+  dashes: List<F64> = [],
 }
 
 fn Page.draw(edit self, element: Element, outer: Pen, named: Map<Text, Element>) {
-  if element.name is "defs" | "title" { return }
+  if element.name is "defs" | "title" or element.attributes.get("display") == "none" { return }
 
   var pen = outer.inside(element, named)
   if element.attributes.get("clip-path") is some(address) {
@@ -136,6 +175,9 @@ fn Pen.inside(self, element: Element, named: Map<Text, Element>) -> Pen {
       "stroke-opacity" => pen.stroke_opacity = number(value)
       "opacity" => pen.opacity *= number(value)
       "stroke-width" => pen.line_width = number(value)
+      "stroke-dasharray" => pen.dashes = numbers(value)
+      "display" if value == "inline" => {}
+      "pathLength" if value == "1" => {}
       "transform" => for step in value.trim_suffix(")").split(')') {
         (name, amounts) = step.cut('(')
         pen.axes = pen.axes.transformed(name.trim(), numbers(amounts else ""))
@@ -143,7 +185,7 @@ fn Pen.inside(self, element: Element, named: Map<Text, Element>) -> Pen {
       "style" if value.starts_with("background:") and not value.has(';') => {}
       "d" | "x" | "y" | "width" | "height" | "cx" | "cy" | "r" | "rx" | "ry" => {}
       "xmlns" | "viewBox" | "class" | "href" | "clip-path" | "filter" => {}
-      "stroke-linecap" | "stroke-linejoin" | "stroke-dasharray" => {}
+      "stroke-linecap" | "stroke-linejoin" => {}
       "font-family" | "font-size" | "font-style" | "letter-spacing" | "text-anchor" => {}
       else => panic("the attribute {key} is unknown")
     }
@@ -169,7 +211,15 @@ fn Pen.mark(self, element: Element) -> Mark {
     stroke: Paint { ..@stroke, alpha: @stroke.alpha * @stroke_opacity * @opacity },
     line_width: @line_width * @axes.right.x.hypot(@axes.right.y),
     words: element.words,
+    drawn: @drawn(element),
   }
+}
+
+fn Pen.drawn(self, element: Element) -> F64 {
+  if not element.attributes.has("pathLength") { return 1 }
+  [dash, gap] = @dashes else return 1
+  if gap <= 1 or element.text("d").count("M") > 1 { panic("a path has a second dash") }
+  dash
 }
 
 // Where an element's origin is on the page, and where one of its units leads in each direction.
@@ -231,7 +281,12 @@ fn numbers(text: Str) -> List<F64> {
 
 fn path_points(path: Str) -> List<Spot> {
   var input = scan.new(path), points = List<Spot>(), at = Spot { x: 0, y: 0 }
+  var previous: Char = 'M'
   while input.next() is some(command) {
+    // Every curve has four points, even if it carries on from the one before.
+    if command == 'C' and previous == 'C' { points.push(at) }
+    previous = command
+
     amounts = numbers(input.eat_while(number_letters))
     from = if command is 'a'..='z' { at } else { Spot { x: 0, y: 0 } }
     match (command.lower_ascii(), amounts) {
@@ -275,4 +330,19 @@ test "a shape is moved and painted by all that's around it" {
     Window { top_left: Spot { x: 10, y: 20 }, bottom_right: Spot { x: 20, y: 28 }, marks: [line] },
   ]
   expect page.marks.map(mark => mark.words) == ["A caption"]
+}
+
+test "an animation changes its parent only while it runs" {
+  source = """
+    <svg viewBox="0 0 9 9">
+    <g><set attributeName="display" to="none" begin="0s" dur="1s"/>
+    <animate attributeName="stroke-dasharray" values="0 2;1 2" begin="1s" dur="0.4s"/>
+    <animateTransform attributeName="transform" type="scale" values="1;5;3" begin="1s" dur="0.4s"/>
+    <path d="M1,0h1" pathLength="1"/>
+    </g>
+    </svg>
+    """
+  times: [Int?; 6] = [none, 9, 10, 11, 13, 14]
+  seen = times.map(time => view(source, time).marks.map(mark => (mark.points[0].x, mark.drawn)))
+  expect "{seen}" == "[[(1, 1)], [], [(1, 0)], [(3, 0.25)], [(4, 0.75)], [(1, 1)]]"
 }
