@@ -245,7 +245,10 @@ test "the last picture is the strip's large frame, and it stays" (any: AnyFilm, 
   expect [end + 1, end + Int(later), Int.max_value()].all(time => showing.still(time) == last)
 
   // Only the ghosts may be painted in another order.
-  seen = without_dust(scene_of(svg.view(last)).marks)
+  var seen = without_dust(scene_of(svg.view(last)).marks)
+  seen.remove(
+    seen.find_where(mark => mark.fill.color == "url(#grain-tile)") else panic("there's no grain")
+  )
   expected = without_dust(showing.strip[6].marks).map(mark => unzoomed(mark))
   expect_marks(seen, expected)
   for at, mark in expected {

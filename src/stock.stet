@@ -48,19 +48,21 @@ pub fn print(title: Str, shared: Html, small: [Frame], large: Frame, edit rng: r
 // The whole SVG of a single frame, with no film around it. It has no size, and so it fits any
 // window.
 pub fn screen(title: Str, shared: Html, frame: Frame, edit rng: random.Rng) -> Html {
+  // The grain is a small tile, since filtering the whole frame again for each picture is slow.
   """
     <svg xmlns="http://www.w3.org/2000/svg" viewBox="0 0 {frame_width} {frame_height}" style="background:#08090a" font-family="Baskerville, Georgia, 'Liberation Serif', serif" text-anchor="middle">
     <title>{title}</title>
     <defs>
     {optics(edit rng)}
+    <pattern id="grain-tile" patternUnits="userSpaceOnUse" width="280" height="210"><rect width="280" height="210" filter="url(#grain)"/></pattern>
     {shared}
     </defs>
     <g class="frame" clip-path="url(#gate)">
     {frame.picture}
+    <rect width="{frame_width}" height="{frame_height}" fill="url(#grain-tile)"/>
     <rect width="{frame_width}" height="{frame_height}" fill="url(#corners)"/>
     {frame.highlight}
     </g>
-    <rect width="{frame_width}" height="{frame_height}" rx="30" fill="url(#middle)" filter="url(#grain)"/>
     </svg>
 
     """
