@@ -14,12 +14,17 @@ def film(*arguments, rules=""):
     return subprocess.run(command, input=rules.encode(), stdout=subprocess.PIPE, check=True).stdout
 
 
-def check(picture):
+def parsed(picture):
     root = xml.fromstring(picture)
     ids = [element.get("id") for element in root.iter() if element.get("id")]
     assert len(ids) == len(set(ids)), "two elements have the same id"
     wanted = set(re.findall(r'(?:href="|url\()#([\w-]+)', picture.decode()))
     assert wanted <= set(ids), f"nothing defines {wanted - set(ids)}"
+    return root
+
+
+def check(picture):
+    root = parsed(picture)
     assert len([group for group in root if group.get("class") == "frame"]) == 10
 
     # The last card counts the ways that sank, and each of those has its blossom.
@@ -30,8 +35,21 @@ def check(picture):
     return blossoms
 
 
+# Checks the playing film, its last still and its cue sheet, and returns how many hops sink.
+def check_playing(*arguments, rules=""):
+    cues = film(*arguments, "--cues", rules=rules).decode()
+    sinking = sum(map(int, re.findall(r"(\d+) sinking", cues)))
+    for output in [["--play"], ["--still", "end"]]:
+        root = parsed(film(*arguments, *output, rules=rules))
+        assert root.get("viewBox") == "0 0 1400 1050" and not {"width", "height"} & set(root.attrib)
+        for element in root.iter():
+            assert element.tag != SVG + "script" and not any(key.startswith("on") for key in element.attrib)
+        assert sinking == sum(use.get("href").startswith("#blossom-") for use in root.iter(SVG + "use"))
+    return sinking
+
+
 for starter in ["willow", "elm", "fern"]:
-    assert check(film("--tree", starter)) > 1000
+    assert check(film("--tree", starter)) == check_playing("--tree", starter) > 1000
 
 for seed in range(-5, 25):
     assert check(film("--seed", str(seed))) > 500
@@ -58,3 +76,5 @@ for arguments, digest in [
 assert film("--seed", "9") == film("--seed", "9")
 assert check(film("-", rules='title <b>"Ash" & \x01 Öl\na -> sinks')) == 0
 assert check(film("-", "--hops", "200000", rules="a -> a 99% left 20, a 99% right 20")) > 90000
+assert check_playing("-", rules='title <script>"Ash" & \x01 Öl\n"/><script> -> sinks') == 0
+assert check_playing("-", "--hops", "200000", rules="a -> a 99% left 20, a 99% right 20") > 90000
