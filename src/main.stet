@@ -29,7 +29,11 @@ data Options {
     "give only one of --play, --still, --cues and --print-rules"
 
 Options is cli.Cli {
-  rules as "RULES", tree as "-t --tree", seed as "-s --seed", out as "-o --out"
+  rules as "RULES",
+  tree as "-t --tree",
+  seed as "-s --seed",
+  still as "--still T",
+  out as "-o --out"
 }
 
 // The ways that a run can fail. Each one holds the message for the user.
