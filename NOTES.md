@@ -49,4 +49,5 @@ None.
   from winding up to watching.
 - The bright line's own rings open in half a second too, or sooner if the end comes sooner, since
   nothing moves after it.
+- A still has the same dust at every time, which is the dust that the playing film ends with.
 - A time for `--still` may have leading zeros, and any number of digits.

@@ -1,8 +1,8 @@
 # Every Way the Stone Went
 
 A figure on a riverbank has one flat stone. `stone` grows a tree from all the skips that it might
-have made, and prints a silent film of it as one SVG picture. The tree hangs in the river like a
-reflection, and the last frame picks out the one throw that crossed.
+have made, and prints a silent film of it as one SVG: a strip of frames, or a film that plays. The tree
+hangs in the river like a reflection, and the last frame picks out the one throw that crossed.
 
 Build it with `stet build`, which writes tmp/main. Then run it, and open the picture in a browser:
 
@@ -22,6 +22,42 @@ The exit code is 1 for a mistake in the rules, 2 for a wrong option or a file th
 `--print-rules` of exactly what the file already holds. A file that can't be read is left alone,
 with 3. **Rules with a mistake in them aren't protected,** since they can't be told from other text.
 Nor is a file that you have the shell write, with `>` or `>>`.
+
+## Playing the film
+
+In place of the strip, you can have one of these, from the same tree and scenery:
+
+    tmp/stone --tree elm --play -o tmp/elm.svg         # plays once, in a browser or as a page's image
+    tmp/stone --tree elm --cues                        # lists the shots, and when each begins
+    tmp/stone --tree elm --still 15.3 -o tmp/wall.svg  # the picture at 15.3 seconds, or at `end`
+
+The playing film is one frame that fits its window, and has no script. A viewer that can't animate
+shows its last picture. These are its shots:
+
+| Cue | Seconds | What's seen |
+|-|-|-|
+| `title` | 4 | The first card. |
+| `one stone` | 2 | The figure winds up. |
+| `beat N` | Its longest flight | Every branch's Nth hop flies, but for the one that lands. The cue counts them, and those that sink. Rings open in the half second after each touch. |
+| `card: every way` | 3 | This follows the first beat that ends in a fork, if any does. |
+| `stillness` | 2 | All the ghosts. |
+| `card: one way` | 3 | The last card. |
+| `bright N` | That hop's flight | The bright line follows the crossing's Nth hop. The cue names its rule. |
+| `end` | It stays | The stone rests on the bank, and the figure waves. |
+
+A flight takes 2 seconds times the hop's share of the throw's energy, rounded up to a tenth. A still's
+time has at most one decimal, and any time from the end onward gives the same picture.
+
+**How smoothly it plays.** The willow lasts 33 seconds, the elm 30 and the fern 43. These are their
+frames a second in Chromium 156, on four cores with no GPU. No other browser was tried.
+
+| Shown | Mostly | At worst |
+|-|-|-|
+| As a page's own SVG, 1,000 pixels wide | 60 or more | About 30, for a second or two of the thickest beats. |
+| As an image, 1,000 pixels wide | 50 or more | About 40, in those beats and along the bright line. |
+| As an image, 2,000 pixels wide | 30 or more | 13 to 25 in those same shots, which is visibly jerky. |
+
+A much larger tree doesn't play smoothly: with `--hops 20000`, the elm froze for 4 seconds.
 
 ## Writing rules
 
@@ -70,6 +106,10 @@ Proved, for any rules and seed, whenever a tree is grown without a panic:
 - The hops that are chosen to be bright are an unbroken chain from the throw to that landing.
 - The number of hops that a frame is to show along each branch never falls, and in the last small
   frame it covers every branch.
+- In the playing film's schedule, each shot begins as the one before ends. Each hop is given its
+  flight time, from the start of its beat and within it, or in a bright shot if it's the one that
+  lands. No hop takes off before its parent has come down, and the landing takes off after all the
+  others are down, and ends the film. That the pictures keep to this schedule is only tested.
 
 Proved of every run:
 - Nothing is saved until the rules have been read without a mistake, and only saving changes a file.
@@ -85,13 +125,20 @@ so not which ones reach the shallows, and they say nothing of the picture.
 
 Only tested:
 - Where hops go: their lengths, and the veer, spin, drift, mirror and wobble. test/pictures.py
-  checks that those of four films haven't moved since earlier versions.
+  checks that those of four films haven't moved since earlier versions, and that their strips have
+  the same bytes.
 - All of the drawing. src/audience.tests reads the finished SVG of generated films, of up to 150
   hops. It checks that nothing shifts between frames, that the throw starts at the figure, that each
   ghost and the bright line follow their hops in a paint that shows, that every sinking has a
   blossom, that one touch is on the far bank and the rest on water, that every flight stays over the
   water and nothing grows on land, and that the captions are true.
-- That the ghosts show through the waves, the grain and the dark corners. test/pixels.py paints the
+- The order and lengths of the shots, and the cue sheet's counts and names. src/cues.tests compares
+  them with a slow count.
+- That the playing film, the still and the cue sheet agree. src/cinema.tests reads both SVGs at any
+  tenth of a second, and expects just as much of the strip's large frame as the cue sheet allows.
+  test/playing.py paints the starters as images at 13 moments, and compares them with their stills.
+  Like test/pixels.py, it needs Chromium.
+- That the strip's ghosts show through the waves, the grain and the dark corners. test/pixels.py paints the
   three starters at seeds 1 to 3, in Stet's test tab. It's skipped, with the reason, if Chromium is
   missing or won't start. Root can't have Chromium's sandbox, and it's up to you whether to go
   without, by STET_NO_BROWSER_SANDBOX=1.
