@@ -15,7 +15,8 @@ None.
 9. The first card shows my whole title.
 10. Every hop of every film is where it was before.
 11. In the playing film, no hop shows before the one it follows has come down, and the landing comes
-    last. Once drawn, a hop stays where the strip has it, hidden only by the cards and the bright line.
+    last. Once drawn, a hop stays where the strip has it, hidden only by the cards and the bright
+    line.
 12. At any moment, the playing film, the still and the cue sheet agree, dust and grain aside.
 
 ## Other rules
@@ -39,12 +40,14 @@ None.
   before the last small frame, and the remaining ones repeat it.
 - Distances along the bank are drawn 1.25 times as long, or less if the tree wouldn't fit.
 - A long title is set smaller, and never wrapped or cut.
-- A title's words are set one space apart. A title with no words, as in `title # draft`, is a mistake.
+- A title's words are set one space apart. A title with no words, as in `title # draft`, is a
+  mistake.
 - A skip with no rule, and a rule, setting or word that's given twice, are mistakes.
 - `--print-rules` onto a file that already holds just those bytes succeeds without writing it.
 - Each hop of a beat takes its own flight time, at an even pace, so the weaker ones come down first.
 - A card doesn't stop the river. A ring that's due to open behind one is open when it lifts.
-- The playing film cuts from shot to shot, with no fades, and its ghosts are lit as in the large frame.
+- The playing film cuts from shot to shot, with no fades, and its ghosts are lit as in the large
+  frame.
 - The figure follows through for all of the first beat. In a film with no beats, it goes straight
   from winding up to watching.
 - The bright line's own rings open in half a second too, or sooner if the end comes sooner, since

@@ -1,8 +1,8 @@
 # Every Way the Stone Went
 
 A figure on a riverbank has one flat stone. `stone` grows a tree from all the skips that it might
-have made, and prints a silent film of it as one SVG: a strip of frames, or a film that plays. The tree
-hangs in the river like a reflection, and the last frame picks out the one throw that crossed.
+have made, and prints a silent film of it as one SVG: a strip of frames, or a film that plays. The
+tree hangs in the river like a reflection, and the last frame picks out the one throw that crossed.
 
 Build it with `stet build`, which writes tmp/main. Then run it, and open the picture in a browser:
 
@@ -27,7 +27,7 @@ Nor is a file that you have the shell write, with `>` or `>>`.
 
 In place of the strip, you can have one of these, from the same tree and scenery:
 
-    tmp/stone --tree elm --play -o tmp/elm.svg         # plays once, in a browser or as a page's image
+    tmp/stone --tree elm --play -o tmp/elm.svg         # plays once, even as a web page's image
     tmp/stone --tree elm --cues                        # lists the shots, and when each begins
     tmp/stone --tree elm --still 15.3 -o tmp/wall.svg  # the picture at 15.3 seconds, or at `end`
 
@@ -45,18 +45,19 @@ shows its last picture. These are its shots:
 | `bright N` | That hop's flight | The bright line follows the crossing's Nth hop. The cue names its rule. |
 | `end` | It stays | The stone rests on the bank, and the figure waves. |
 
-A flight takes 2 seconds times the hop's share of the throw's energy, rounded up to a tenth. A still's
-time has at most one decimal, and any time from the end onward gives the same picture.
+A flight takes 2 seconds times the hop's share of the throw's energy, rounded up to a tenth. A
+still's time has at most one decimal, and any time from the end onward gives the same picture.
 
 **How smoothly it plays.** The willow lasts 33 seconds, the elm 30 and the fern 43. These are their
 frames a second in Chromium 156, on four cores with no GPU. No other browser was tried.
 
-| Shown | Mostly | At worst |
-|-|-|-|
-| As a page's own SVG, 1,000 pixels wide | 60 or more | About 30, for a second or two of the thickest beats. |
-| As an image, 1,000 pixels wide | 50 or more | About 40, in those beats and along the bright line. |
-| As an image, 2,000 pixels wide | 30 or more | 13 to 25 in those same shots, which is visibly jerky. |
+| Shown | In the thickest beats | Along the bright line | Otherwise |
+|-|-|-|-|
+| As a page's own SVG, 1,000 pixels wide | 27 to 41 | 60 or more | About 60 |
+| As an image, 1,000 pixels wide | 42 to 56 | 42 to 55 | About 60 |
+| As an image, 2,000 pixels wide | 13 to 26 | 13 to 25 | 30 to 60 |
 
+So the starters are smooth in an ordinary window, and jerky in places as a very large image.
 A much larger tree doesn't play smoothly: with `--hops 20000`, the elm froze for 4 seconds.
 
 ## Writing rules
@@ -138,10 +139,10 @@ Only tested:
   tenth of a second, and expects just as much of the strip's large frame as the cue sheet allows.
   test/playing.py paints the starters as images at 13 moments, and compares them with their stills.
   Like test/pixels.py, it needs Chromium.
-- That the strip's ghosts show through the waves, the grain and the dark corners. test/pixels.py paints the
-  three starters at seeds 1 to 3, in Stet's test tab. It's skipped, with the reason, if Chromium is
-  missing or won't start. Root can't have Chromium's sandbox, and it's up to you whether to go
-  without, by STET_NO_BROWSER_SANDBOX=1.
+- That the strip's ghosts show through the waves, the grain and the dark corners. test/pixels.py
+  paints the three starters at seeds 1 to 3, in Stet's test tab. It's skipped, with the reason, if
+  Chromium is missing or won't start. Root can't have Chromium's sandbox, and it's up to you whether
+  to go without, by STET_NO_BROWSER_SANDBOX=1.
 - That the bright line has a dark edge from the figure to the bank. test/pixels.py paints it over a
   dense crown and over pure white, and src/audience.tests finds it in the SVG, with no browser.
 - That an ASCII title fits its card, in Liberation Serif. Other fonts and characters are estimated.
