@@ -97,15 +97,46 @@ fn look_alike(first: Mark, second: Mark) -> Bool {
     and first.line_width.is_near(second.line_width, 1e-3)
 }
 
-// The marks may be in any order.
+// Expects the marks to pair off, in any order.
 fn expect_marks(seen: [Mark], expected: [Mark]) {
-  var left = copy seen
-  for mark in expected {
-    at = left.find_where(other => look_alike(mark, other)) else panic("this is missing: {mark}")
-    left.swap_remove(at)
+  var partners = List<Size?>.filled(seen.size, none)
+  for at, mark in expected {
+    var tried = Set<Size>()
+    if not pair_off(at, seen, expected, edit partners, edit tried) {
+      panic("this is missing: {mark}")
+    }
   }
 
-  expect left == []
+  expect seen.size == expected.size
+}
+
+// Finds `expected[at]` a partner among `seen`. Tiny hops may look like their neighbors, so an
+// earlier mark may have to give up its partner for another.
+fn pair_off(
+  at: Size,
+  seen: [Mark],
+  expected: [Mark],
+  edit partners: List<Size?>,
+  edit tried: Set<Size>,
+) -> Bool {
+  for place, mark in seen {
+    if partners[place] is none and look_alike(mark, expected[at]) {
+      partners[place] = at
+      return true
+    }
+  }
+
+  for place, mark in seen {
+    if tried.has(place) or not look_alike(mark, expected[at]) { continue }
+    tried.add(place)
+    earlier = partners[place] else panic("no free mark looks alike")
+    if pair_off(earlier, seen, expected, edit partners, edit tried) {
+      partners[place] = at
+      return true
+    }
+  }
+
+  false
 }
 
 fn Showing.expect_ghosts(self, scene: Scene, time: Int) {
@@ -238,18 +269,13 @@ fn is_dust(mark: Mark) -> Bool { mark.stroke.color == "#fff" and mark.stroke.alp
 
 fn without_dust(marks: [Mark]) -> List<Mark> { marks.filter(mark => not is_dust(mark)) }
 
-test "the last picture is the strip's large frame, and it stays" (any: AnyFilm, later: u32) {
-  showing = Showing(any.grammar(), any.seed, any.limit)
-  end = showing.start_of("end")
-  last = showing.still(end)
-  expect [end + 1, end + Int(later), Int.max_value()].all(time => showing.still(time) == last)
-
-  // Only the ghosts may be painted in another order.
-  var seen = without_dust(scene_of(svg.view(last)).marks)
+// Only the ghosts may be painted in another order.
+fn Showing.expect_large_frame(self, picture: Str) {
+  var seen = without_dust(scene_of(svg.view(picture)).marks)
   seen.remove(
     seen.find_where(mark => mark.fill.color == "url(#grain-tile)") else panic("there's no grain")
   )
-  expected = without_dust(showing.strip[6].marks).map(mark => unzoomed(mark))
+  expected = without_dust(@strip[6].marks).map(mark => unzoomed(mark))
   expect_marks(seen, expected)
   for at, mark in expected {
     expect if mark.ids.contains("/growth") {
@@ -258,6 +284,26 @@ test "the last picture is the strip's large frame, and it stays" (any: AnyFilm, 
       look_alike(seen[at], mark)
     }
   }
+}
+
+test "the last picture is the strip's large frame, and it stays" (any: AnyFilm, later: u32) {
+  showing = Showing(any.grammar(), any.seed, any.limit)
+  end = showing.start_of("end")
+  last = showing.still(end)
+  expect [end + 1, end + Int(later), Int.max_value()].all(time => showing.still(time) == last)
+  showing.expect_large_frame(last)
+}
+
+test "hops that are too small to tell apart are all in the last picture" {
+  rules = grammar.parse("""
+    spin right 109
+    wobble 0
+    a -> c 10% right 10 drift 58%, a 2% right 119, c 3% left 134 drift 37% mirror
+    b -> sinks
+    c -> b 2% right 5 drift 56%, a 1% right 98 drift 2% mirror, c 73% drift 100%, c 3% right 78 drift 2% mirror
+    """)
+  showing = Showing(rules, 0, 43)
+  showing.expect_large_frame(showing.still(showing.start_of("end")))
 }
 
 test "a viewer that can't animate shows the last picture, which is where the film stops" (
