@@ -1,7 +1,10 @@
 # Notes
 
 ## Open questions
-None.
+- What should `--calm` do when it would raise a share above 99%? The ticket doesn't say, and such a
+  hop would break rule 1. For now the run is refused, with the share's line and exit code 1, as it
+  is if the share is raised by hand. So the willow takes `--calm` up to 3, the fern 10 and the
+  elm 15. Stopping such shares at 99% would allow any `--calm`, but needs an exception to rule 13.
 
 ## Rules that must always hold
 1. Every hop has less energy than the hop before it, so any grammar comes to rest.
@@ -18,6 +21,8 @@ None.
     last. Once drawn, a hop stays where the strip has it, hidden only by the cards and the bright
     line.
 12. At any moment, the playing film, the still and the cue sheet agree, dust and grain aside.
+13. A film on calmer water is the film that I'd have got by raising the shares by hand, with the
+    same seed and `--hops`.
 
 ## Other rules
 - The figure is at the top of each frame. The stone skips toward the viewer, and the far bank is at
@@ -43,6 +48,9 @@ None.
 - A title's words are set one space apart. A title with no words, as in `title # draft`, is a
   mistake.
 - A skip with no rule, and a rule, setting or word that's given twice, are mistakes.
+- A share that `--calm` raises above 99% is a mistake even if no hop would use it. The first such
+  share is reported, and only once the rules as written have no mistake.
+- `--print-rules` never minds how high `--calm` would raise a share, but N must still be 0 to 20.
 - `--print-rules` onto a file that already holds just those bytes succeeds without writing it.
 - Each hop of a beat takes its own flight time, at an even pace, so the weaker ones come down first.
 - A card doesn't stop the river. A ring that's due to open behind one is open when it lifts.
