@@ -429,7 +429,13 @@ test "every flight is over the water, and nothing grows on the land" (
 ) {
   outcomes =
     swoops.map(hop => Outcome { rule: 0, keeps: hop.keeps, veer: hop.veer, spin: hop.spin })
-  rules = Grammar { title: none, spin, wobble: 4, rules: [Rule { name: "swoop", outcomes }] }
+  rules = Grammar {
+    title: none,
+    spin,
+    wobble: 4,
+    rules: [Rule { name: "swoop", line: 1, outcomes }],
+  }
+
   scene = watch(River(rules, seed, limit), seed)[6]
   expect_flights_over_water(scene)
   expect_nothing_on_land(scene)

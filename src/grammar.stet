@@ -19,7 +19,7 @@ pub data Outcome {
 }
 
 // A rule with no outcomes always sinks.
-pub data Rule { name: Text, outcomes: List<Outcome> }
+pub data Rule { name: Text, line: Int, outcomes: List<Outcome> }
 
 // The first rule is the throw.
 pub data Grammar { title: Text?, spin: Degrees, wobble: Wobble, rules: List<Rule> }
@@ -70,7 +70,12 @@ pub fn parse(source: Str) -> Grammar uses nothing {
   var settings = Set<Text>()
   for line in lines {
     if line.sides() is some((name, outcomes)) {
-      grammar.rules.push(Rule { name: name.trim(), outcomes: line.outcomes(outcomes, names) })
+      grammar.rules.push(Rule {
+        name: name.trim(),
+        line: line.number,
+        outcomes: line.outcomes(outcomes, names),
+      })
+
       continue
     }
 

@@ -10,6 +10,7 @@ test "reads settings, rules and every word of an outcome" {
     """
   leap = Rule {
     name: "leap",
+    line: 6,
     outcomes: [
       Outcome { rule: 0, keeps: 80 },
       Outcome { rule: 1, keeps: 60, veer: -30, mirrors: true },
@@ -17,13 +18,17 @@ test "reads settings, rules and every word of an outcome" {
     ],
   }
 
-  veer = Rule { name: "veer", outcomes: [] }
+  veer = Rule { name: "veer", line: 7, outcomes: [] }
   expect parse(source) == Grammar { title: "The Old Oak", spin: -7, wobble: 0, rules: [leap, veer] }
 }
 
 test "a stone spins and wobbles a little unless the rules say otherwise" {
-  expect parse("a -> sinks")
-    == Grammar { title: none, spin: 3, wobble: 4, rules: [Rule { name: "a", outcomes: [] }] }
+  expect parse("a -> sinks") == Grammar {
+    title: none,
+    spin: 3,
+    wobble: 4,
+    rules: [Rule { name: "a", line: 1, outcomes: [] }],
+  }
 }
 
 expect parse("\u{feff}a -> a 50%\r\n") == parse("a -> a 50%")
@@ -139,7 +144,7 @@ test "a title keeps every word up to its comment, and changes nothing else" (dra
 
 test "a rule can be named title" {
   start = each("title -> ", "title ->", "title->", "title-> ")
-  rule = Rule { name: "title", outcomes: [Outcome { rule: 0, keeps: 70, veer: -20 }] }
+  rule = Rule { name: "title", line: 2, outcomes: [Outcome { rule: 0, keeps: 70, veer: -20 }] }
   expect parse("title Here -> There\n{start}title 70% left 20 #a rule named title\n")
     == Grammar { title: "Here -> There", spin: 3, wobble: 4, rules: [rule] }
 }

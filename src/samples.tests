@@ -17,10 +17,14 @@ pub fn AnyGrammar.grammar(self) -> Grammar {
     title: none,
     spin: @spin,
     wobble: @wobble,
-    rules: [rule("first", @first), rule("second", @second), rule("third", @third)],
+    rules: [rule("first", 1, @first), rule("second", 2, @second), rule("third", 3, @third)],
   }
 }
 
-fn rule(name: Str, outcomes: [Outcome]) -> Rule {
-  Rule { name, outcomes: outcomes.map(outcome => Outcome { ..outcome, rule: outcome.rule % 3 }) }
+fn rule(name: Str, line: Int, outcomes: [Outcome]) -> Rule {
+  Rule {
+    name,
+    line,
+    outcomes: outcomes.map(outcome => Outcome { ..outcome, rule: outcome.rule % 3 }),
+  }
 }
