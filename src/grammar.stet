@@ -33,6 +33,7 @@ pub table Problem | message: Str {
   empty_outcome   | "expected what the skip becomes, or the word sinks"
   unknown_skip    | "this skip has no rule"
   bad_share       | "expected the energy that the hop keeps, from 1% to 99%"
+  too_calm        | "--calm raises this share above 99%, and every hop has to lose some energy"
   bad_turn        | "expected left or right, and then degrees from 0 to 180"
   bad_drift       | "expected a drift from 0% to 100%"
   bad_wobble      | "expected a wobble from 0 to 90"

@@ -2,6 +2,7 @@
 import cli
 import io
 import system
+import ./calm { Calm }
 import ./cues
 import ./film
 import ./grammar
@@ -18,6 +19,7 @@ data Options {
   tree: Starter?,          // use a starter's rules
   seed: Int = 1,           // decides the wobble, and writes the rules if none are given
   hops: HopLimit = 3000,   // the most hops to grow
+  calm: Calm = 0,          // add N points to the share of the energy that each outcome keeps
   play: Bool,              // write a film that plays instead of the strip
   still: Time?,            // write the playing film's picture at so many seconds, or at the end
   cues: Bool,              // write the playing film's cue sheet instead of the strip
@@ -80,7 +82,11 @@ claim never uses files except [files.read, io.save_or_print]
 claim never uses Clock except [io.save_or_print]
 claim never uses Random except [io.save_or_print]
 
-fn filmed(rules: grammar.Grammar, options: Options) -> Text {
+fn filmed(written: grammar.Grammar, options: Options) -> Text {
+  rules = calm.raise_shares(written, options.calm) catch mistake {
+    fail Failure.bad_rules(mistake.describe())
+  }
+
   river = River(rules, options.seed, options.hops)
   if options.cues { return cues.sheet(river, rules) }
   if options.play { return movie.svg(river, rules.title, options.seed, :playing) }
