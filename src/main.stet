@@ -71,6 +71,9 @@ claim before io.save_or_print(_, _) {
   any chosen_rules(_) returned source { grammar.parse(source) returned _ }
 }
 
+// Nor is anything saved or printed if --calm has raised a share too high.
+claim before io.save_or_print(_, _) { calm.raise_shares never failed }
+
 // Nothing is saved to a path unless the latest look found no rules there.
 claim before io.save_or_print(out, _) {
   if out is some(path) { last rules_at(path) returned none }
