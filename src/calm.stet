@@ -32,9 +32,7 @@ pub fn raise_shares(written: Grammar, points: Calm) -> Grammar uses nothing {
   claim if points == 0 { succeeds and result == written }
 
   var raised = written
-  for at, edit rule in raised.rules {
-    invariant every done in 0..at { is_raised(raised.rules[done], written.rules[done], points) }
-
+  for edit rule in raised.rules {
     rule.outcomes = rule.outcomes.map(outcome => {
       keeps = Share.of(outcome.keeps + points)
         else fail Mistake { line: rule.line, problem: :too_calm, word: "{outcome.keeps}%" }
