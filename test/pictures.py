@@ -78,3 +78,7 @@ assert check(film("-", rules='title <b>"Ash" & \x01 Öl\na -> sinks')) == 0
 assert check(film("-", "--hops", "200000", rules="a -> a 99% left 20, a 99% right 20")) > 90000
 assert check_playing("-", rules='title <script>"Ash" & \x01 Öl\n"/><script> -> sinks') == 0
 assert check_playing("-", "--hops", "200000", rules="a -> a 99% left 20, a 99% right 20") > 90000
+
+# The calmest water makes the same very large film as raising the shares by hand.
+by_hand = film("-", "--hops", "200000", rules="a -> a 99% left 20, a 98% right 20")
+assert film("-", "--hops", "200000", "--calm", "20", rules="a -> a 79% left 20, a 78% right 20") == by_hand
