@@ -91,6 +91,25 @@ The touch that's farthest out is the one that lands, and nothing grows from it. 
 skip turns for home, like `a -> a 80% left 30 drift 100%, a 80% right 30 drift 100%`, leave no
 ghosts: the throw itself lands.
 
+## Calmer water
+
+For longer limbs and a shorter trunk, `--calm N` adds N points to every outcome's share of the
+energy. N is a whole number from 0 to 20, and is 0 by default.
+
+    tmp/stone --tree elm --calm 5 -o tmp/calm-elm.svg
+
+With `--calm 5`, the first of these rules grows as if you had written the second:
+
+    leap -> leap 80%, veer 62% left 35 drift 40%
+    leap -> leap 85%, veer 67% left 35 drift 40%
+
+It works wherever the rules come from, and with the strip, `--play`, `--still` and `--cues`.
+`--print-rules` still gives the rules as they were written.
+
+**A share can't be raised above 99%,** since every hop has to lose energy. That's a mistake, just as
+if you had written it, so the run names its line and exits with 1. The willow takes `--calm` up to
+3, the fern 10 and the elm 15. To go further, print the rules and lower the share that's named.
+
 ## What's proved, and what's tested
 
 Proved, for any rules and seed, whenever a tree is grown without a panic:
@@ -111,6 +130,11 @@ Proved, for any rules and seed, whenever a tree is grown without a panic:
   flight time, from the start of its beat and within it, or in a bright shot if it's the one that
   lands. No hop takes off before its parent has come down, and the landing takes off after all the
   others are down, and ends the film. That the pictures keep to this schedule is only tested.
+
+Proved of `--calm`, for any rules:
+- Raising the shares adds exactly N to each one, and changes nothing else in the rules. With 0, it
+  changes nothing at all. That the film is then made from the raised rules is only tested.
+- Raising them fails if, and only if, a share would pass 99%, and then no film is saved or printed.
 
 Proved of every run:
 - Nothing is saved until the rules have been read without a mistake, and only saving changes a file.
@@ -148,5 +172,7 @@ Only tested:
 - That an ASCII title fits its card, in Liberation Serif. Other fonts and characters are estimated.
 - Reading rules, a mistake's line, the rules that seeds write, and that the options and the whole
   title reach the film.
+- That each output with `--calm` has the same bytes as if the rules' text were raised by hand, and
+  that a refusal names the same line.
 - That a failed save leaves the old file.
 - That no input causes a panic. Indexes and arithmetic are checked as the program runs.
