@@ -112,41 +112,45 @@ if you had written it, so the run names its line and exits with 1. The willow ta
 
 ## What's proved, and what's tested
 
-Proved, for any rules and seed, whenever a tree is grown without a panic:
+The proofs cover the tree's hops, their timing, and when a run may save. They don't say which way a
+hop goes or how far, and they say nothing of what's drawn or what the cue sheet prints. It's only
+tested that your rules, `--seed`, `--hops` and `--calm` are the ones that the film is made from.
+
+Proved of the tree, for any rules and seed, unless the program panics:
 - Every hop has less energy than its parent, and growth ends, with no more hops than `--hops`.
 - A stone that skips on becomes every outcome of its rule, once each, and nothing else. Each new hop
   keeps its outcome's share of the energy, less what the wobble may take, and follows the rule that
   the outcome names.
-- A stone sinks only if its rule says so, if it's in the shallows, or if it's under the film's one
-  sinking energy. That's 1% of the throw's, or else the lowest that keeps the tree within `--hops`.
+- A stone sinks only if its rule says so, if it's in the shallows by the thrower's bank, or if it
+  has too little energy. The least that it needs is the same all through a film: 1% of the throw's,
+  or just enough more to keep the tree within `--hops`.
 - Exactly one hop reaches the far bank, and no hop follows it. The others end between the banks.
-- The hop that lands is the first of those that went farthest. The landing removes only the hops
-  that would have come after it, and leaves the rest as they grew.
-  The removed hops still count toward `--hops`.
-- The hops that are chosen to be bright are an unbroken chain from the throw to that landing.
-- The number of hops that a frame is to show along each branch never falls, and in the last small
-  frame it covers every branch.
-- In the playing film's schedule, each shot begins as the one before ends. Each hop is given its
-  flight time, from the start of its beat and within it, or in a bright shot if it's the one that
-  lands. No hop takes off before its parent has come down, and the landing takes off after all the
-  others are down, and ends the film. That the pictures keep to this schedule is only tested.
+- The hop that lands is the one that ends farthest out, or of a tie, the first to grow. The landing
+  removes only the hops that would have come after it, though they still count toward `--hops`.
+- The crossing that's found is an unbroken chain of hops from the throw to the landing. That each
+  of them gets its part of the bright line is only tested.
+
+Proved of the timing that's planned for the pictures:
+- Each small frame of the strip goes at least as far along the branches as the one before, and the
+  last goes to their ends.
+- In the playing film, each shot begins as the one before ends.
+- Each hop takes off as its beat begins, flies for its flight time, and is down by the beat's end.
+  The one that lands has a bright shot in place of a beat.
+- No hop takes off before its parent has come down. The one that lands takes off after all the
+  others are down, and ends the film.
 
 Proved of `--calm`, for any rules:
 - Raising the shares adds exactly N to each one, and changes nothing else in the rules. With 0, it
-  changes nothing at all. That the film is then made from the raised rules is only tested.
+  changes nothing at all.
 - Raising them fails if, and only if, a share would pass 99%, and then no film is saved or printed.
 
 Proved of every run:
-- Nothing is saved until the rules have been read without a mistake, and only saving changes a file.
-- Nothing is saved to `--out` unless a look at it has found no rules there. That the look recognizes
-  rules is only tested, and it misses any that another program saves there during the save itself.
-
-The compiler also checks that nothing but saving may use the clock or fresh randomness, and that
-parsing rules, writing them from a seed, growing and drawing use no file. So the same rules and
-options repeat their film.
-
-The proofs about hops stop at the list of them. They don't say which way a hop goes or how far, and
-so not which ones reach the shallows, and they say nothing of the picture.
+- Nothing is saved until the rules have been read and no mistake has been found, and only saving
+  changes a file. Finding the mistakes is only tested.
+- Nothing is saved to `--out` unless the program has looked there and found no rules. Recognizing
+  them is only tested. Rules that another program writes there during the save itself are lost.
+- Nothing but saving uses the clock or any chance besides the seed's. Growing and drawing use no
+  file. That a whole run repeats its film, byte for byte, is only tested.
 
 Only tested:
 - Where hops go: their lengths, and the veer, spin, drift, mirror and wobble. test/pictures.py
@@ -170,8 +174,8 @@ Only tested:
 - That the bright line has a dark edge from the figure to the bank. test/pixels.py paints it over a
   dense crown and over pure white, and src/audience.tests finds it in the SVG, with no browser.
 - That an ASCII title fits its card, in Liberation Serif. Other fonts and characters are estimated.
-- Reading rules, a mistake's line, the rules that seeds write, and that the options and the whole
-  title reach the film.
+- Reading rules, a mistake's line, the rules that seeds write, and that the whole title reaches the
+  film.
 - That each output with `--calm` has the same bytes as if the rules' text were raised by hand, and
   that a refusal names the same line.
 - That a failed save leaves the old file.
