@@ -41,3 +41,54 @@ README.md or NOTES.md gives each of these, so none is counted as a bug. Each cou
        far  -> back 50% left 180
        back -> back 80% left 20, back 80%, back 80% right 20
        twig -> twig 60% left 20, twig 60% right 20
+
+## 2027-01-06, at 6875f6b (a second review)
+
+**One small bug was found.**
+
+### Bug: a title with keycap emoji is cut off
+Give these rules, with no options or with `--play`. Each digit is followed by U+FE0F and U+20E3.
+
+    title Pi 3️⃣.1️⃣4️⃣1️⃣5️⃣9️⃣2️⃣6️⃣5️⃣3️⃣5️⃣8️⃣9️⃣7️⃣9️⃣ Skips
+    a -> sinks
+
+- **The right answer** is the whole title, set smaller. NOTES.md's rule 9 is "The first card shows my
+  whole title", and it adds that a title is "never wrapped or cut". README.md says that the widths
+  of such characters are estimated, but neither rule makes an exception for them.
+- **What the program did:** it exited with 0. In Chromium, with Noto Color Emoji, the line runs over
+  the border and off both sides of the card. "or," is gone, as are part of the P and most of
+  "Skips". The shorter `title 1️⃣ 2️⃣ 3️⃣ 4️⃣ 5️⃣ 6️⃣ 7️⃣ 8️⃣ 9️⃣ skips` is whole, but crosses the ornaments.
+
+### What was tried
+- In Chromium, titles in Cyrillic, Hebrew and Arabic, with long arrows, and of 207 characters. All
+  of those fit. No font for Chinese or for Indian scripts was at hand.
+- A look at nine odd trees, such as a sideways one, a tie and one 459 hops deep. With its animations
+  removed, the playing fern looks like `--still end`. Pasted alone into a web page, it starts to
+  play. Seeking back and forth in it wasn't checked, since the script for that didn't run.
+- The cue sheets of 5,000 seeds' rules, of each starter at 300 seeds, and of 2,800 runs with `--calm`
+  or `--hops 100`, less those that were refused. At 3,000 hops, none had under 2,000 ghosts, so the
+  last review's gap 4 showed in none of them.
+- `--out` onto rules by a trailing slash, by `..` through links and missing folders, through /proc,
+  and by a name that isn't UTF-8: the rules were always kept. Twelve runs saving to one file at
+  once, ten times over, always left one whole film.
+- Twenty odd spellings and repeats of options, a closed standard input, and titles of 200,000 flags or
+  joined emoji, or of 400,000 accents.
+- Each starter at the largest `--hops`, in under a second. Stills of a million hops took 4 seconds,
+  and a strip of ten million took 38 seconds and 4.3 GB, in line with README.md.
+
+### For the owner to decide
+The last review's four are still open. These aren't counted as bugs, but each could hurt a user.
+
+1. **Of two films pasted into one web page, the second shows the first one's tree.** Paste the output
+   of `stone --tree elm --still end`, and then of `stone --tree fern --still end`, into one HTML
+   file. The second picture has the elm's ghosts, bright line and bank, with the fern's splashes and
+   stone adrift over them. As images, films don't mix. README.md lists "a page's own SVG" as a way
+   to show a film, and gives no warning. Should a page be able to hold two?
+2. **Rules whose lines end in a lone CR can be half read, without a word.** All that follows the
+   first comment is dropped. This makes a film with no title. Should such a file be read or refused?
+
+       printf 'a -> a 70%% left 20, a 60%% right 30 # fork\rtitle Mine\rwobble 0\r' | stone -
+
+3. **A very long title shrinks until it can't be seen.** At the strip's own size, "The long slow
+   river and the stone" six times over is too small to read, and 30 times over it doesn't show at
+   all. Is that acceptable under rule 9?
