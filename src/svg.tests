@@ -27,9 +27,14 @@ pub data Window { top_left: Spot, bottom_right: Spot, marks: List<Mark> }
 pub data Page { width: F64, height: F64, windows: List<Window>, marks: List<Mark> }
 
 // `time` is in tenths of a second. With none, this is a viewer that can't animate.
-pub fn view(source: Str, time: Int? = none) -> Page {
-  var input = scan.new(source), named = Map<Text, Element>()
-  root = read_element(edit input, edit named, time) catch e { panic("the picture isn't XML: {e}") }
+// `above` has the pictures that come before this one in the same web page.
+pub fn view(source: Str, time: Int? = none, above: [Str] = []) -> Page {
+  var named = Map<Text, Element>()
+  root = read_picture(source, edit named, time)
+
+  // An id stands for the first element in the whole web page that has it.
+  for other in reverse above { _ = read_picture(other, edit named, time) }
+
   [left, top, width, height] =
     numbers(root.attributes.get("viewBox") else "") else panic("the page has no view")
   size = (root.number("width", width), root.number("height", height))
@@ -43,6 +48,11 @@ pub fn view(source: Str, time: Int? = none) -> Page {
 type Element { name: Text, attributes: Map<Text, Text>, children: List<Element>, words: Text }
 
 const name_letters = ascii_set_where(c => c is 'a'..='z' | 'A'..='Z' | '0'..='9' | '-')
+
+fn read_picture(source: Str, edit named: Map<Text, Element>, time: Int?) -> Element {
+  var input = scan.new(source)
+  read_element(edit input, edit named, time) catch e { panic("the picture isn't XML: {e}") }
+}
 
 // Also adds each element that has an id to `named`.
 fn read_element(edit input: scan.Scanner, edit named: Map<Text, Element>, time: Int?) -> Element {
