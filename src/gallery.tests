@@ -1,7 +1,10 @@
 // Checks that films which are pasted into one web page each look as they do alone.
+import ./audience { AnyFilm, Rules }
+import ./film
 import ./grammar
 import ./movie
 import ./river { River }
+import ./samples { SmallLimit }
 import ./starters
 import ./svg
 
@@ -11,4 +14,54 @@ test "a fern that's pasted below an elm is still a fern" {
   }) else panic("there are two films")
 
   expect svg.view(fern, above: [elm]) == svg.view(fern)
+}
+
+type Output = strip | playing | still(u8)
+
+// All that a picture is made from.
+data Run { any: AnyFilm, title: Text?, output: Output }
+
+fn Run.picture(self) -> Text {
+  river = River(@any.grammar(), @any.seed, @any.limit)
+  match @output {
+    :strip => film.svg(river, @title, @any.seed)
+    :playing => movie.svg(river, @title, @any.seed, :playing)
+    :still(time) => movie.svg(river, @title, @any.seed, :stopped_at(time))
+  }
+}
+
+type Change =
+  | nothing
+  | rules(Rules)
+  | seed(Int)
+  | limit(SmallLimit)
+  | title(Text?)
+  | output(Output)
+  | everything(Run)
+
+fn Run.after(self, change: Change) -> Run {
+  var run = self
+  match change {
+    :nothing => {}
+    :rules(rules) => run.any.rules = rules
+    :seed(seed) => run.any.seed = seed
+    :limit(limit) => run.any.limit = limit
+    :title(title) => run.title = title
+    :output(output) => run.output = output
+    :everything(other) => run = other
+  }
+
+  run
+}
+
+test "a picture looks the same below any other, however little they differ" (
+  run: Run,
+  change: Change,
+  time: u8,
+) {
+  (first, second) = (run.picture(), run.after(change).picture())
+  expect svg.view(second, time, above: [first]) == svg.view(second, time)
+
+  // The viewer doesn't see all that a browser takes by id, such as a filter or a gradient's colors.
+  expect first == second or not svg.ids(first).has_any(svg.ids(second))
 }

@@ -45,6 +45,13 @@ pub fn view(source: Str, time: Int? = none, above: [Str] = []) -> Page {
   page
 }
 
+// Every id that a picture defines.
+pub fn ids(source: Str) -> Set<Text> {
+  var named = Map<Text, Element>()
+  _ = read_picture(source, edit named, none)
+  Set.of(named.keys())
+}
+
 type Element { name: Text, attributes: Map<Text, Text>, children: List<Element>, words: Text }
 
 const name_letters = ascii_set_where(c => c is 'a'..='z' | 'A'..='Z' | '0'..='9' | '-')
