@@ -23,6 +23,7 @@
 12. At any moment, the playing film, the still and the cue sheet agree, dust and grain aside.
 13. A film on calmer water is the film that I'd have got by raising the shares by hand, with the
     same seed and `--hops`.
+14. A film looks the same beside other films as it does alone.
 
 ## Other rules
 - The figure is at the top of each frame. The stone skips toward the viewer, and the far bank is at

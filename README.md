@@ -13,7 +13,7 @@ Build it with `stet build`, which writes tmp/main. Then run it, and open the pic
     tmp/stone tmp/mine.rules --seed 10 --hops 800 > tmp/mine.svg
 
 `--seed` (1 by default) also decides the stone's wobble. `--hops` (3,000 by default) is the most
-hops to grow: the fewer, the sooner a tiring stone sinks. A million take about 3 seconds and 500 MB,
+hops to grow: the fewer, the sooner a tiring stone sinks. A million take about 4 seconds and 600 MB,
 but a browser is far slower: Chromium took 13 seconds to show 50,000, and minutes for 200,000.
 The exit code is 1 for a mistake in the rules, 2 for a wrong option or a file that can't be read,
 3 if the output can't be written, and 141 if it's piped to a program that stops reading too soon.
@@ -59,6 +59,15 @@ frames a second in Chromium 156, on four cores with no GPU. No other browser was
 
 So the starters are smooth in an ordinary window, and jerky in places as a very large image.
 A much larger tree doesn't play smoothly: with `--hops 20000`, the elm froze for 4 seconds.
+
+## Several films in one web page
+
+Strips, stills and playing films can be pasted into one page, and each looks as it does alone. Every
+id in a picture begins with a hash of that picture, so different pictures keep to their own drawings.
+
+Two copies of the very same picture have the same bytes, and so the second shows the first one's
+drawings. That only matters if your page treats them differently: by hiding the first with
+`display: none`, or by a script that starts or pauses one without the other. Then use `<img>`.
 
 ## Writing rules
 
@@ -173,6 +182,8 @@ Only tested:
   to go without, by STET_NO_BROWSER_SANDBOX=1.
 - That the bright line has a dark edge from the figure to the bank. test/pixels.py paints it over a
   dense crown and over pure white, and src/audience.tests finds it in the SVG, with no browser.
+- That a picture looks the same among others in a web page. src/gallery.tests reads generated pairs,
+  and expects two that differ at all to share no id. That rests on a 64-bit hash.
 - That an ASCII title fits its card, in Liberation Serif. Other fonts and characters are estimated.
 - Reading rules, a mistake's line, the rules that seeds write, and that the whole title reaches the
   film.

@@ -37,7 +37,7 @@ pub fn svg(river: River, subtitle: Text?, seed: Int) -> Text uses nothing {
     caption: "across in {river.hops[river.winner].number.with_noun("hop", "hops")}",
   }
 
-  stock.print(stage.title, shared, small, large, edit rng).xml()
+  stock.print(stage.title, shared, small, large, edit rng)
 }
 
 // For each small frame after the first, the hops that are new in it.

@@ -6,6 +6,12 @@ fn each_between(text: Str, before: Str, after: Str) -> List<Str> {
   text.split_text(before).list()[1..].map(rest => rest.cut_text(after).0)
 }
 
+// The strip, without the stamp that begins each of its ids.
+fn plain_strip(river: River, subtitle: Text?, seed: Int) -> Text {
+  picture = svg(river, subtitle, seed)
+  picture.replace(each_between(picture, " id=\"", "_")[0] + "_", "")
+}
+
 // The frames that show the river.
 fn scenes(picture: Str) -> List<Str> {
   each_between(picture, "<g class=\"frame\"", "url(#grain)")
@@ -13,7 +19,7 @@ fn scenes(picture: Str) -> List<Str> {
 }
 
 test "each frame has all the growth of the one before, unmoved, and only the last has the crossing" {
-  picture = svg(River(grammar.parse("a -> a 70% left 20, a 70% right 20"), 1, 200), none, 1)
+  picture = plain_strip(River(grammar.parse("a -> a 70% left 20, a 70% right 20"), 1, 200), none, 1)
   frames = scenes(picture)
   expect frames.map(frame => each_between(frame, "<use href=\"#growth-", "\"/>").join(""))
     == ["", "1", "12", "123", "1234", "12345", "12345"]
@@ -32,7 +38,7 @@ test "every ghost is drawn once, and never before its parent" (
   limit: SmallLimit,
 ) {
   river = River(any.grammar(), seed, limit)
-  picture = svg(river, none, seed)
+  picture = plain_strip(river, none, seed)
   layers =
     each_between(picture, "<g id=\"growth-", "</g>").map(layer => layer.cut_text("\">").1 else "")
 
@@ -42,7 +48,8 @@ test "every ghost is drawn once, and never before its parent" (
 }
 
 test "the cards open the film, interrupt it, and count the ways that sank" {
-  picture = svg(River(grammar.parse("a -> b 70%, b 60%, b 50%\nb -> sinks"), 1, 200), "Oak", 1)
+  picture =
+    plain_strip(River(grammar.parse("a -> b 70%, b 60%, b 50%\nb -> sinks"), 1, 200), "Oak", 1)
   frames = each_between(picture, "<g class=\"frame\"", "url(#grain)")
   expect frames.size == 10 and frames.count(frame => frame.contains("#border")) == 3
   expect frames[0].contains("or, Oak") and frames[4].contains("At each touch")

@@ -16,6 +16,12 @@ test "a fern that's pasted below an elm is still a fern" {
   expect svg.view(fern, above: [elm]) == svg.view(fern)
 }
 
+test "a title that looks like an id is shown as it was written" {
+  title = each("url(#gate)", "a id=\"gate\"", "a href=\"#gate\"", "fill=\"url(#gate)\"")
+  page = svg.view(film.svg(River(grammar.parse("a -> sinks"), 1, 1), title, 1))
+  expect page.windows[0].marks.any(mark => mark.words.replace("&quot;", "\"") == "or, {title}")
+}
+
 type Output = strip | playing | still(u8)
 
 // All that a picture is made from.

@@ -38,7 +38,7 @@ pub fn svg(river: River, subtitle: Text?, seed: Int, projector: Projector) -> Te
     highlight: bright_line(river, camera, schedule, projector),
   }
 
-  stock.screen(stage.title, shared, frame, edit rng).xml()
+  stock.screen(stage.title, shared, frame, edit rng)
 }
 
 // The ghosts that take off together and come down together.

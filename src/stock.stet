@@ -1,6 +1,7 @@
 // The film stock: lengths of perforated film, laid one under another, and the frames on them.
 import markup
 import random
+import xxh
 import ./camera { Spot, frame_height, frame_width, tenths }
 
 const page_width = 1500
@@ -23,14 +24,14 @@ pub data Frame {
 }
 
 // The whole SVG. `shared` has the drawings that the frames refer to.
-pub fn print(title: Str, shared: Html, small: [Frame], large: Frame, edit rng: random.Rng) -> Html {
+pub fn print(title: Str, shared: Html, small: [Frame], large: Frame, edit rng: random.Rng) -> Text {
   var lengths: Html = "", top = length_gap
   for frames in small.chunks(frames_per_length) {
     lengths.add(length(frames, small_width, edit top, edit rng))
   }
 
   lengths.add(length([large], page_width - 2 * margin, edit top, edit rng))
-  """
+  stamped("""
     <svg xmlns="http://www.w3.org/2000/svg" width="{page_width}" height="{top}" viewBox="0 0 {page_width} {top}" font-family="Baskerville, Georgia, 'Liberation Serif', serif" text-anchor="middle">
     <title>{title}</title>
     <defs>
@@ -42,14 +43,14 @@ pub fn print(title: Str, shared: Html, small: [Frame], large: Frame, edit rng: r
     {lengths}
     </svg>
 
-    """
+    """)
 }
 
 // The whole SVG of a single frame, with no film around it. It has no size, and so it fits any
 // window.
-pub fn screen(title: Str, shared: Html, frame: Frame, edit rng: random.Rng) -> Html {
+pub fn screen(title: Str, shared: Html, frame: Frame, edit rng: random.Rng) -> Text {
   // The grain is a small tile, since filtering the whole frame again for each picture is slow.
-  """
+  stamped("""
     <svg xmlns="http://www.w3.org/2000/svg" viewBox="0 0 {frame_width} {frame_height}" style="background:#08090a" font-family="Baskerville, Georgia, 'Liberation Serif', serif" text-anchor="middle">
     <title>{title}</title>
     <defs>
@@ -65,7 +66,24 @@ pub fn screen(title: Str, shared: Html, frame: Frame, edit rng: random.Rng) -> H
     </g>
     </svg>
 
-    """
+    """)
+}
+
+// The SVG's text, with a stamp at the start of each id.
+//
+// All the pictures in a web page share their ids. The stamp is a hash of the whole picture, and so
+// two of them have the same one if they're the same picture, however each was asked for.
+fn stamped(take picture: Html) -> Text {
+  var text = picture.xml()
+  drop(picture)  // A large film can't spare the memory for one more copy.
+  stamp = "s{xxh.xxh64(text).hex(16)}_"
+
+  // Each of these has a quotation mark, which Html would have escaped in a title.
+  for opening in [" id=\"", " href=\"#", "=\"url(#"] {
+    text = text.replace(opening, opening + stamp)
+  }
+
+  text
 }
 
 // What every frame is seen through.

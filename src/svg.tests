@@ -10,7 +10,7 @@ pub data Paint { color: Text, alpha: F64 }
 
 // A shape or a text, placed on the page.
 pub data Mark {
-  ids: Text,           // The ids that it's inside, outermost first, as in "/growth-1/blossom".
+  ids: Text,           // The unstamped ids around it, outermost first, as in "/growth-1/blossom".
   shape: Text,         // The element's name.
   points: List<Spot>,  // A path's ends and control points, or four points around another shape.
   fill: Paint,
@@ -176,6 +176,9 @@ fn Page.draw(edit self, element: Element, outer: Pen, named: Map<Text, Element>)
   }
 }
 
+// An id without its picture's stamp, if it has one.
+fn unstamped(id: Str) -> Str { id.cut('_').1 else id }
+
 fn referent(address: Str, named: Map<Text, Element>) -> read Element {
   id = address.trim_prefix("url(").trim_suffix(")").trim_prefix("#")
   named.get(id) else panic("nothing defines {address}")
@@ -185,7 +188,7 @@ fn Pen.inside(self, element: Element, named: Map<Text, Element>) -> Pen {
   var pen = self
   for key, value in element.attributes {
     match key {
-      "id" => pen.ids.add("/{value}")
+      "id" => pen.ids.add("/{unstamped(value)}")
       "fill" => pen.fill = paint(value, named)
       "stroke" => pen.stroke = paint(value, named)
       "fill-opacity" => pen.fill_opacity = number(value)
@@ -214,9 +217,10 @@ fn Pen.inside(self, element: Element, named: Map<Text, Element>) -> Pen {
 fn paint(color: Str, named: Map<Text, Element>) -> Paint {
   if color == "none" { return Paint { color, alpha: 0 } }
   if color.starts_with("#") { return Paint { color, alpha: 1 } }
+  server = referent(color, named)
   var alpha = 1.0
-  for stop in referent(color, named).children { alpha = min(alpha, stop.number("stop-opacity", 1)) }
-  Paint { color, alpha }
+  for stop in server.children { alpha = min(alpha, stop.number("stop-opacity", 1)) }
+  Paint { color: "url(#{unstamped(server.text("id"))})", alpha }
 }
 
 fn Pen.mark(self, element: Element) -> Mark {

@@ -9,9 +9,17 @@ import xml.etree.ElementTree as xml
 SVG = "{http://www.w3.org/2000/svg}"
 
 
-def film(*arguments, rules=""):
+def stone(*arguments, rules=""):
     command = [os.environ["PROGRAM"], *arguments]
     return subprocess.run(command, input=rules.encode(), stdout=subprocess.PIPE, check=True).stdout
+
+
+# A picture without the stamp that begins each of its ids, and each mention of one.
+def film(*arguments, rules=""):
+    picture = stone(*arguments, rules=rules)
+    stamp = re.search(rb' id="(s[0-9a-f]{16}_)', picture)[1]
+    assert set(re.findall(rb'(?: id="|href="#|url\(#)(.{18})', picture)) == {stamp}, "an id lacks the stamp"
+    return picture.replace(stamp, b"")
 
 
 def parsed(picture):
@@ -37,7 +45,7 @@ def check(picture):
 
 # Checks the playing film, its last still and its cue sheet, and returns how many hops sink.
 def check_playing(*arguments, rules=""):
-    cues = film(*arguments, "--cues", rules=rules).decode()
+    cues = stone(*arguments, "--cues", rules=rules).decode()
     sinking = sum(map(int, re.findall(r"(\d+) sinking", cues)))
     for output in [["--play"], ["--still", "end"]]:
         root = parsed(film(*arguments, *output, rules=rules))
@@ -73,12 +81,12 @@ for arguments, digest in [
 ]:
     assert hashlib.sha256(film(*arguments.split())).hexdigest()[:16] == digest, f"{arguments}: the strip has changed"
 
-assert film("--seed", "9") == film("--seed", "9")
+assert stone("--seed", "9") == stone("--seed", "9")
 assert check(film("-", rules='title <b>"Ash" & \x01 Öl\na -> sinks')) == 0
 assert check(film("-", "--hops", "200000", rules="a -> a 99% left 20, a 99% right 20")) > 90000
 assert check_playing("-", rules='title <script>"Ash" & \x01 Öl\n"/><script> -> sinks') == 0
 assert check_playing("-", "--hops", "200000", rules="a -> a 99% left 20, a 99% right 20") > 90000
 
 # The calmest water makes the same very large film as raising the shares by hand.
-by_hand = film("-", "--hops", "200000", rules="a -> a 99% left 20, a 98% right 20")
-assert film("-", "--hops", "200000", "--calm", "20", rules="a -> a 79% left 20, a 78% right 20") == by_hand
+by_hand = stone("-", "--hops", "200000", rules="a -> a 99% left 20, a 98% right 20")
+assert stone("-", "--hops", "200000", "--calm", "20", rules="a -> a 79% left 20, a 78% right 20") == by_hand

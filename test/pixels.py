@@ -128,8 +128,10 @@ def judge(films):
     return {name: list(films[name].faults(*(next(painted) for _ in orders[name]))) for name in films}
 
 
+# A picture without the stamp that begins each of its ids.
 def stone(arguments, rules=""):
-    return subprocess.check_output([os.environ["PROGRAM"], *arguments.split()], input=rules, encoding="utf-8")
+    picture = subprocess.check_output([os.environ["PROGRAM"], *arguments.split()], input=rules, encoding="utf-8")
+    return re.sub(r"s[0-9a-f]{16}_", "", picture)
 
 
 def altered(picture, pattern, replacement):
