@@ -381,3 +381,43 @@ test "a share that's raised too high is reported, costs no file, and can still b
     expect run_command("lively --calm 5 --print-rules") == CommandResult { stdout: lively }
   })
 }
+
+const cr_rules =
+  "# mine\rwobble 0\rspin left 0\ra -> a 70% left 20, a 60% right 30 # fork\rtitle Mine\r"
+
+test "rules whose lines end in a lone CR are read to the end" with scenarios {
+  sheet = """
+    0.0 title
+    4.0 one stone
+    6.0 beat 1: 1 flying, 0 sinking
+    8.0 card: every way
+    11.0 beat 2: 2 flying, 0 sinking
+    12.4 beat 3: 3 flying, 3 sinking
+    13.4 stillness
+    15.4 card: one way
+    18.4 bright 1: a
+    20.4 bright 2: a
+    21.8 bright 3: a
+    22.7 end
+
+    """
+  with_tool(() => {
+    expect run_command("- --cues --hops 7", input: cr_rules) == CommandResult { stdout: sheet }
+    expect run_command("- --hops 7", input: cr_rules).stdout.contains(">or, Mine<")
+    expect run_command("- --print-rules", input: cr_rules) == CommandResult { stdout: cr_rules }
+  })
+}
+
+test "a lone CR counts toward a mistake's line" with scenarios {
+  with_tool(() => {
+    run = run_command("- --cues", input: "wobble 0\r\n# note\ra -> b 50%\n\rb -> b 0%\r")
+    expect run.exit_code == 1 and run.stdout == "" and run.stderr.starts_with("stone: line 5: ")
+  })
+}
+
+test "rules whose lines end in a lone CR are safe from --out" with scenarios {
+  with_tool(() => {
+    write_file("mine", cr_rules)
+    expect run_command("--tree elm --hops 20 -o mine") == refused and read_file("mine") == cr_rules
+  })
+}
