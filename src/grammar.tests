@@ -159,3 +159,59 @@ test "a title needs a word, and can be given only once" {
   expect refusal("a -> sinks\n{line}") == (2, :unknown_line, "title")
   expect refusal("title #1\ntitle a -> b") == (2, :repeated, "title")
 }
+
+table Ending | text: Str {
+  lf         | "\n"
+  cr_lf      | "\r\n"
+  cr         | "\r"
+}
+
+// Lines of every kind, with a mistake for each stage of reading.
+table Sample | text: Str {
+  blank      | ""
+  comment    | "# note"
+  title      | "title Opus #2"
+  noted      | "title Mine # draft"
+  wobble     | "wobble 0"
+  fork       | "a -> a 70% left 20, b 60% # fork"
+  sinking    | "b -> sinks"
+  bad_name   | "two words -> sinks"
+  bad_share  | "c -> c 0%"
+  not_utf8   | "# Öl"  // This loses half of its Ö.
+}
+
+fn written(lines: [(Sample, Ending)]) -> List<u8> {
+  var source = List<u8>()
+  for (sample, ending) in lines {
+    source.extend(sample.text.bytes.filter(byte => byte != 0xc3))
+
+    // A CR and then an LF would be a single ending.
+    if source.last() == '\r' and ending is :lf { source.push(' ') }
+    source.extend(ending.text)
+  }
+
+  source
+}
+
+type Reading = rules(Grammar) | mistake(Mistake)
+
+fn reading(source: [u8]) -> Reading {
+  rules = parse(decode(source)) catch mistake { return :mistake(mistake) }
+  :rules(rules)
+}
+
+test "however lines end, they make the same rules or the same mistake" (
+  drawn: List<(Sample, Ending)>,
+  last: Ending,
+) {
+  // Most lists have a mistake, so each of their beginnings is tried too.
+  for count in 0..=drawn.size {
+    lines = drawn[..count].list() + [(Sample.sinking, last)]
+    source = written(lines)
+    usual = reading(written(lines.map(line => (line.0, Ending.lf))))
+    expect reading(source) == usual and reads_as_rules(source) == (usual is :rules(_))
+    if usual is :rules(_) {
+      for size in 0..=source.size { expect may_begin_rules(source[..size]) }
+    }
+  }
+}
