@@ -24,6 +24,7 @@
 13. A film on calmer water is the film that I'd have got by raising the shares by hand, with the
     same seed and `--hops`.
 14. A film looks the same beside other films as it does alone.
+15. My rules mean the same, and are as safe from `--out`, however their lines end.
 
 ## Other rules
 - The figure is at the top of each frame. The stone skips toward the viewer, and the far bank is at

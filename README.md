@@ -93,6 +93,8 @@ The settings are optional. `title` goes on the first card, and `spin` is the thr
 default). With `wobble N` (0 to 90, and 4 by default), each hop strays by up to N degrees and loses
 up to N% more energy. starters/ has three full examples.
 
+A line ends with LF, CR LF or a lone CR, in any mixture.
+
 A `#` starts a comment, but in a title only if it's a whole word. So `title Opus #2 # draft` gives
 "Opus #2". A title may have `->` too, except at its start, which would make a rule named title.
 
@@ -185,8 +187,8 @@ Only tested:
 - That a picture looks the same among others in a web page. src/gallery.tests reads generated pairs,
   and expects two that differ at all to share no id. That rests on a 64-bit hash.
 - That an ASCII title fits its card, in Liberation Serif. Other fonts and characters are estimated.
-- Reading rules, a mistake's line, the rules that seeds write, and that the whole title reaches the
-  film.
+- Reading rules, however their lines end, a mistake's line, the rules that seeds write, and that the
+  whole title reaches the film.
 - That each output with `--calm` has the same bytes as if the rules' text were raised by hand, and
   that a refusal names the same line.
 - That a failed save leaves the old file.

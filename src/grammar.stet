@@ -57,15 +57,20 @@ const whitespace = ascii_set(" \t\n\r\u{c}")
 // A line that isn't blank, without its comment.
 type Line { number: Int, text: Str }
 
+// LF, CR LF and a lone CR each end one line. Anything that looks for lines goes through this.
+fn with_lf_endings(source: [u8]) -> List<u8> { source.replace("\r\n", "\n").replace("\r", "\n") }
+
+// The text is as it was written, line endings and all.
 pub fn decode(source: [u8]) -> Text {
   if source.utf8() is some(text) { return text }
-  index = source.split('\n').list().find_where(line => line.utf8() is none)
+  index = with_lf_endings(source).split('\n').list().find_where(line => line.utf8() is none)
     else panic("a line break is never part of a character")
   fail Mistake { line: index + 1, problem: :not_utf8 }
 }
 
 pub fn parse(source: Str) -> Grammar uses nothing {
-  lines = meaningful_lines(source)
+  text = with_lf_endings(source).into_text() else panic("a line break is never part of a character")
+  lines = meaningful_lines(text)
   names = rule_names(lines)
   var grammar = Grammar { title: none, spin: default_spin, wobble: default_wobble, rules: [] }
   var settings = Set<Text>()
@@ -104,7 +109,7 @@ pub fn reads_as_rules(source: [u8]) -> Bool {
 
 // This is false only if `start` has a mistake that nothing after it could mend.
 pub fn may_begin_rules(start: [u8]) -> Bool {
-  (whole_lines, some(_)) = start.cut_last('\n') else return true
+  (whole_lines, some(_)) = with_lf_endings(start).cut_last('\n') else return true
   _ = parse(decode(whole_lines)) catch e { return e.problem is :no_rules | :unknown_skip }
   true
 }

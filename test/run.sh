@@ -48,6 +48,14 @@ cmp fork original
 { yes '# Öl' | head -n 100000; cat fork; } > long
 expect_exit 2 "$PROGRAM" --hops 20 -o long
 
+# And however their lines end.
+tr '\n' '\r' < long > long-cr
+{ echo '# mixed'; printf '# endings\r\n'; cat long-cr; } > long-mixed
+for name in long-cr long-mixed; do
+  expect_exit 2 "$PROGRAM" --hops 20 -o "$name"
+  "$PROGRAM" "$name" --print-rules | cmp - "$name"
+done
+
 # Any other file can be written, whether it's new or not.
 "$PROGRAM" fork --hops 20 > expected
 expect_exit 0 "$PROGRAM" - --hops 20 -o saved < fork
