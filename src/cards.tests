@@ -20,12 +20,15 @@ const measured: List<Int> = [
   50, 28, 28, 44, 28, 72, 50, 50, 50, 50, 39, 39, 28, 50, 44, 67, 44, 44, 39, 40, 27, 40, 54,
 ]
 
+fn size_of(title: Str) -> F64 {
+  byline = opening(title, 1).text().cut_text("\" font-style=\"italic\">or, ").0
+  byline.cut_last('"').1?.to_float() else panic("the title has no size")
+}
+
 // The ornaments begin just over 500 from the middle of the card.
 fn expect_clear_of_ornaments(title: Str) {
-  byline = opening(title, 1).text().cut_text("\" font-style=\"italic\">or, ").0
-  size = byline.cut_last('"').1?.to_float() else panic("the title has no size")
   hundredths = "or, {title}".bytes.sum(letter => measured[letter - ' '])
-  expect size * F64(hundredths) / 100 < 1000
+  expect size_of(title) * F64(hundredths) / 100 < 1000
 }
 
 test "a title in capitals stays clear of the ornaments" {
@@ -49,4 +52,9 @@ test "a title of any length is given a size, and one that fits" {
   title = "o".repeat(each(1, 2, 3, 5, 7) * each(10, 100, 1000, 10_000))
   expect_clear_of_ornaments(title)
   expect not opening(title, 1).text().contains("font-size=\"0\"")
+}
+
+test "a title with keycaps is set as it is with waves in their place" {
+  keycaps = "14159265358979".chars.map(digit => "{digit}\u{fe0f}\u{20e3}").join("")
+  expect size_of("Pi 3\u{fe0f}\u{20e3}.{keycaps} Skips") == size_of("Pi 🌊.{"🌊".repeat(14)} Skips")
 }
