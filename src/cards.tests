@@ -58,3 +58,40 @@ test "a title with keycaps is set as it is with waves in their place" {
   keycaps = "14159265358979".chars.map(digit => "{digit}\u{fe0f}\u{20e3}").join("")
   expect size_of("Pi 3\u{fe0f}\u{20e3}.{keycaps} Skips") == size_of("Pi 🌊.{"🌊".repeat(14)} Skips")
 }
+
+// Characters of several parts, and their widths as Chromium measured them, with Noto Color Emoji.
+table Compound | text: Str                                     | hundredths: Int {
+  keycap       | "3\u{fe0f}\u{20e3}"                           | 125
+  bare_keycap  | "#\u{20e3}"                                   | 87
+  emoji_digit  | "3\u{fe0f}"                                   | 125
+  emoji_letter | "\u{2139}\u{fe0f}"                            | 125
+  flag         | "\u{1f1eb}\u{1f1f7}"                          | 125
+  family       | "\u{1f468}\u{200d}\u{1f469}\u{200d}\u{1f467}" | 125
+  toned_thumb  | "\u{1f44d}\u{1f3fd}"                          | 125
+  toned_letter | "a\u{1f3fd}"                                  | 87
+  accented     | "e\u{301}"                                    | 44
+}
+
+test "a title of emoji and accents stays clear of the ornaments" (
+  compounds: [Compound; 3],
+  repeats: Repeats,
+) {
+  title = compounds.map(compound => compound.text).join("").repeat(repeats)
+  hundredths = "or, ".bytes.sum(letter => measured[letter - ' '])
+    + repeats * compounds.sum(compound => compound.hundredths)
+  expect size_of(title) * F64(hundredths) / 100 < 1000
+}
+
+test "every emoji has as much room as a wave, whatever it begins with" {
+  ranges = unicode.property_ranges("Emoji") else panic("Unicode lists its emoji")
+  for range in ranges.chunks(2) {
+    for code in range[0]..=range[1] {
+      emoji = Char.of(u32(code)) else panic("an emoji is a character")
+      expect size_of("{emoji}\u{fe0f}.".repeat(20)) == size_of("🌊.".repeat(20))
+    }
+  }
+}
+
+test "an accent takes no room" {
+  expect size_of("e\u{301}".repeat(60)) == size_of("e".repeat(60))
+}
