@@ -98,6 +98,12 @@ A line ends with LF, CR LF or a lone CR, in any mixture.
 A `#` starts a comment, but in a title only if it's a whole word. So `title Opus #2 # draft` gives
 "Opus #2". A title may have `->` too, except at its start, which would make a rule named title.
 
+A long title is set smaller, to stay clear of the card's ornaments. The viewer picks the font, so
+widths are estimated, by one rule for emoji: each gets 1.25 times the font's size, and so does any
+character with a keycap, a skin tone or the emoji selector U+FE0F. **No character gets more,** so a
+title of wider ones may still cross the ornaments or be cut off. A joined emoji is wider if the font
+draws it in pieces, and so are a few signs and letters, such as ﷽.
+
 The touch that's farthest out is the one that lands, and nothing grows from it. So rules whose every
 skip turns for home, like `a -> a 80% left 30 drift 100%, a 80% right 30 drift 100%`, leave no
 ghosts: the throw itself lands.
@@ -186,7 +192,8 @@ Only tested:
   dense crown and over pure white, and src/audience.tests finds it in the SVG, with no browser.
 - That a picture looks the same among others in a web page. src/gallery.tests reads generated pairs,
   and expects two that differ at all to share no id. That rests on a 64-bit hash.
-- That an ASCII title fits its card, in Liberation Serif. Other fonts and characters are estimated.
+- That a title fits its card, if it's ASCII in Liberation Serif or emoji in Noto Color Emoji. Other
+  fonts and characters are estimated.
 - Reading rules, however their lines end, a mistake's line, the rules that seeds write, and that the
   whole title reaches the film.
 - That each output with `--calm` has the same bytes as if the rules' text were raised by hand, and

@@ -6,6 +6,9 @@ import ./camera { Spot, frame_height, frame_width, tenths }
 
 const line_room = 960.0
 
+// An emoji is wider than square.
+const emoji_room = 1.25
+
 pub fn opening(subtitle: Text?, seed: Int) -> Html {
   byline = if subtitle is some(name) { "or, {name}" } else { "a picture in one throw" }
   card([
@@ -44,7 +47,7 @@ type Slope = upright | italic
 // A centered line of text, which is set smaller if it wouldn't fit inside the border.
 fn line(text: Str, baseline: Int, size: F64, slope: Slope) -> Html {
   var breadth = 0.0
-  for character in unicode.graphemes(text) { breadth += room_for(character.char_list()[0]) }
+  for character in unicode.graphemes(text) { breadth += room_for(character) }
   fitting = min(size, line_room / breadth)
 
   // A tenth is a lot of a tiny size.
@@ -57,15 +60,21 @@ fn line(text: Str, baseline: Int, size: F64, slope: Slope) -> Html {
 
 // The most that a character is likely to take up, as a share of its size. The viewer picks the
 // font.
-fn room_for(character: Char) -> F64 {
-  match character {
+fn room_for(character: Str) -> F64 {
+  parts = character.char_list()
+  if parts.any(part => makes_emoji(part)) { return emoji_room }
+  match parts[0] {
     ' ' => 0.25
     'M' | 'W' | '@' | '%' | '&' => 1
     'A'..='Z' | 'm' | 'w' | '+' | '<'..='>' | '~' => 0.75
     '!'..='~' => 0.5
-    else => if unicode.is_letter(character) { 1 } else { 1.25 }  // An emoji is wider than square.
+    else => if unicode.is_letter(parts[0]) { 1 } else { emoji_room }
   }
 }
+
+// These are the selector that asks for an emoji, the keycap and the skin tones. Any of them may
+// follow a narrow character, such as a digit.
+fn makes_emoji(part: Char) -> Bool { part is '\u{fe0f}' | '\u{20e3}' | '\u{1f3fb}'..='\u{1f3ff}' }
 
 fn card(lines: [Html]) -> Html {
   """

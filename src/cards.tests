@@ -87,7 +87,10 @@ test "every emoji has as much room as a wave, whatever it begins with" {
   for range in ranges.chunks(2) {
     for code in range[0]..=range[1] {
       emoji = Char.of(u32(code)) else panic("an emoji is a character")
-      expect size_of("{emoji}\u{fe0f}.".repeat(20)) == size_of("🌊.".repeat(20))
+
+      // A skin tone is no character by itself, but part of the one before.
+      base = if emoji is '\u{1f3fb}'..='\u{1f3ff}' { "\u{1f44d}" } else { "" }
+      expect size_of("{base}{emoji}\u{fe0f}.".repeat(20)) == size_of("🌊.".repeat(20))
     }
   }
 }
