@@ -421,3 +421,39 @@ test "rules whose lines end in a lone CR are safe from --out" with scenarios {
     expect run_command("--tree elm --hops 20 -o mine") == refused and read_file("mine") == cr_rules
   })
 }
+
+const too_long = "a -> sinks\ntitle {"skip ".repeat(19)}across\n"
+
+test "a title of 101 characters is refused, costs no file, and is still safe and can be printed"
+    with scenarios {
+  output = each("", " --play", " --still 7", " --cues")
+  with_tool(() => {
+    write_file("long", too_long)
+    expect run_command("long -o old.svg{output}") == CommandResult {
+      exit_code: 1,
+      stderr: "stone: line 2: a title can have at most 100 characters\n",
+    }
+
+    expect run_command("--tree elm --hops 20 -o long{output}") == refused
+    expect read_file("old.svg") == "an earlier film" and read_file("long") == too_long
+    expect run_command("long --print-rules") == CommandResult { stdout: too_long }
+  })
+}
+
+test "a title of 100 characters is filmed, though ten are keycaps and a comment follows"
+    with scenarios {
+  keycaps = "0123456789".chars.map(digit => "{digit}\u{fe0f}\u{20e3}").join("")
+  halves = "{steady}a -> b 50%\nb -> c 50%\nc -> sinks\n"
+  with_tool(() => {
+    expect run_command("- --cues", input: "title {"skip ".repeat(18)} {keycaps} # draft\n{halves}")
+      == CommandResult { stdout: run_command("- --cues", input: halves).stdout }
+  })
+}
+
+test "any other mistake is reported before a title that's too long" with scenarios {
+  mistake = each("b -> b 0%", "b -> c 5%", "two words -> sinks", "title Again", "b -> b 95%")
+  with_tool(() => {
+    run = run_command("- --calm 5", input: too_long + mistake)
+    expect run.exit_code == 1 and run.stderr.starts_with("stone: line 3: ")
+  })
+}
