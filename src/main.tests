@@ -457,3 +457,53 @@ test "any other mistake is reported before a title that's too long" with scenari
     expect run.exit_code == 1 and run.stderr.starts_with("stone: line 3: ")
   })
 }
+
+// Each of these is one character to a reader.
+table Glyph | text: Str {
+  narrow    | "i"
+  wide      | "W"
+  escaped   | "&"
+  accented  | "e\u{301}"
+  keycap    | "#\u{fe0f}\u{20e3}"
+  flag      | "\u{1f1eb}\u{1f1f7}"
+  family    | "\u{1f468}\u{200d}\u{1f469}\u{200d}\u{1f467}"
+}
+
+type TitleSize = Int where 1 <= it <= 1000
+type WordSize = Int where 1 <= it <= 200
+
+// A title of `size` characters, if each gap between its words counts as one.
+fn title_of(size: Int, glyphs: [Glyph], word_size: WordSize) -> Text {
+  List
+    .filled_by(size, at => {
+      is_gap = at % (word_size + 1) == word_size and at < size - 1
+      if is_gap { " \t " } else { glyphs[at % glyphs.size].text }
+    })
+    .join("")
+}
+
+test "a title is set large enough to read, or else refused for having over 100 characters" (
+  glyphs: [Glyph; 3],
+  word_size: WordSize,
+  any_size: TitleSize,
+  blank_lines: u8,
+) with scenarios {
+  output = each("", " --play", " --still 0", " --cues")
+  with_tool(() => {
+    for size in [100, 101, any_size] {
+      title = title_of(size, glyphs, word_size)
+      rules = "\n".repeat(blank_lines) + "title  {title}  # draft\na -> sinks"
+      run = run_command("-{output}", input: rules)
+      if size > 100 {
+        expect run.exit_code == 1 and run.stdout == ""
+        expect run.stderr.contains("line {Int(blank_lines) + 1}: ") and run.stderr.contains("100")
+        continue
+      }
+
+      expect run.exit_code == 0
+      if output == " --cues" { continue }
+      font_size = run.stdout.cut_text("\" font-style=\"italic\">or, ").0.cut_last('"').1
+      expect font_size?.to_float() is some(set) and set >= 7.5
+    }
+  })
+}
