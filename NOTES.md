@@ -46,12 +46,13 @@
 - The strip always has six small frames and three cards. A tree of under five hops' depth is whole
   before the last small frame, and the remaining ones repeat it.
 - Distances along the bank are drawn 1.25 times as long, or less if the tree wouldn't fit.
-- A long title is set smaller, and never wrapped or cut.
+- A long title is set smaller, and never wrapped or cut. Its characters are Unicode's grapheme
+  clusters, so a joined emoji is one.
 - A title's words are set one space apart. A title with no words, as in `title # draft`, is a
   mistake.
 - A skip with no rule, and a rule, setting or word that's given twice, are mistakes.
 - A share that `--calm` raises above 99% is a mistake even if no hop would use it. The first such
-  share is reported, and only once the rules as written have no mistake.
+  share is reported, and only once the rules as written have no mistake but a long title.
 - `--print-rules` never minds how high `--calm` would raise a share, but N must still be 0 to 20.
 - `--print-rules` onto a file that already holds just those bytes succeeds without writing it.
 - Each hop of a beat takes its own flight time, at an even pace, so the weaker ones come down first.

@@ -20,8 +20,9 @@ The exit code is 1 for a mistake in the rules, 2 for a wrong option or a file th
 
 `--out` won't replace a file that reads as rules, and exits with 2 instead. The one exception is
 `--print-rules` of exactly what the file already holds. A file that can't be read is left alone,
-with 3. **Rules with a mistake in them aren't protected,** since they can't be told from other text.
-Nor is a file that you have the shell write, with `>` or `>>`.
+with 3. **Rules with a mistake in them aren't protected,** since they can't be told from other text,
+unless it's only a title that's too long. Nor is a file that you have the shell write, with `>` or
+`>>`.
 
 ## Playing the film
 
@@ -98,6 +99,11 @@ A line ends with LF, CR LF or a lone CR, in any mixture.
 A `#` starts a comment, but in a title only if it's a whole word. So `title Opus #2 # draft` gives
 "Opus #2". A title may have `->` too, except at its start, which would make a rule named title.
 
+**A title can have at most 100 characters,** counted as a reader would, so a keycap, a flag or an
+accented letter is one. So is the space between two words, while "or," and a comment don't count.
+With more, the strip, `--play`, `--still` and `--cues` name its line and exit with 1, unless there's
+another mistake to report. `--print-rules` still gives such rules, and `--out` won't replace them.
+
 A long title is set smaller, to stay clear of the card's ornaments. The viewer picks the font, so
 widths are estimated, by one rule for emoji: each gets 1.25 times the font's size, and so does any
 character with a keycap, a skin tone or the emoji selector U+FE0F. **No character gets more,** so a
@@ -164,6 +170,8 @@ Proved of `--calm`, for any rules:
 Proved of every run:
 - Nothing is saved until the rules have been read and no mistake has been found, and only saving
   changes a file. Finding the mistakes is only tested.
+- No tree is grown, for any picture or cue sheet, until its rules have passed the check on the
+  title's length. Counting the characters is only tested.
 - Nothing is saved to `--out` unless the program has looked there and found no rules. Recognizing
   them is only tested. Rules that another program writes there during the save itself are lost.
 - Nothing but saving uses the clock or any chance besides the seed's. Growing and drawing use no

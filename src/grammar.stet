@@ -1,4 +1,5 @@
 // The rules for what a skip can become, and how they're read from text.
+import unicode
 
 // The share of its parent's energy that a hop keeps. It's never all of it.
 pub type Share = Int where 1 <= it <= 99
@@ -21,8 +22,11 @@ pub data Outcome {
 // A rule with no outcomes always sinks.
 pub data Rule { name: Text, line: Int, outcomes: List<Outcome> }
 
+// Its words are one space apart.
+pub data Title { text: Text, line: Int }
+
 // The first rule is the throw.
-pub data Grammar { title: Text?, spin: Degrees, wobble: Wobble, rules: List<Rule> }
+pub data Grammar { title: Title?, spin: Degrees, wobble: Wobble, rules: List<Rule> }
 
 pub table Problem | message: Str {
   not_utf8        | "this isn't UTF-8 text"
@@ -38,6 +42,7 @@ pub table Problem | message: Str {
   bad_drift       | "expected a drift from 0% to 100%"
   bad_wobble      | "expected a wobble from 0 to 90"
   unknown_word    | "expected left, right, spin, drift or mirror, or a comma"
+  long_title      | "a title can have at most 100 characters"
 }
 
 // `word` is the word at fault, or empty if no one word is.
@@ -50,6 +55,7 @@ pub fn Mistake.describe(self) -> Text {
 
 const default_spin = 3
 const default_wobble = 4
+const max_title_characters = 100
 
 // What `words` splits at.
 const whitespace = ascii_set(" \t\n\r\u{c}")
@@ -89,7 +95,7 @@ pub fn parse(source: Str) -> Grammar uses nothing {
     if settings.has(words[0]) { fail line.mistake(:repeated, words[0]) }
     settings.add(words[0])
     match words {
-      ["title", _, ..] => grammar.title = words[1..].join(" ")
+      ["title", _, ..] => grammar.title = Title { text: words[1..].join(" "), line: line.number }
       ["spin", side, degrees] => grammar.spin = line.turn(side, degrees)
       ["spin", ..] => fail line.mistake(:bad_turn)
       ["wobble", amount] => grammar.wobble = wobble(amount) else fail line.mistake(:bad_wobble)
@@ -100,6 +106,14 @@ pub fn parse(source: Str) -> Grammar uses nothing {
 
   if grammar.rules.is_empty() { fail Mistake { line: 1, problem: :no_rules } }
   grammar
+}
+
+// A longer title would be set too small to read. This is no part of `parse`, since such rules can
+// still be printed, and are safe from --out.
+pub fn Grammar.check_title(self) {
+  if @title is some(title) and unicode.grapheme_count(title.text) > max_title_characters {
+    fail Mistake { line: title.line, problem: :long_title }
+  }
 }
 
 pub fn reads_as_rules(source: [u8]) -> Bool {

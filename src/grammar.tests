@@ -19,7 +19,12 @@ test "reads settings, rules and every word of an outcome" {
   }
 
   veer = Rule { name: "veer", line: 7, outcomes: [] }
-  expect parse(source) == Grammar { title: "The Old Oak", spin: -7, wobble: 0, rules: [leap, veer] }
+  expect parse(source) == Grammar {
+    title: Title { text: "The Old Oak", line: 3 },
+    spin: -7,
+    wobble: 0,
+    rules: [leap, veer],
+  }
 }
 
 test "a stone spins and wobbles a little unless the rules say otherwise" {
@@ -139,14 +144,18 @@ test "a title keeps every word up to its comment, and changes nothing else" (dra
   gap = each(" ", "\t ")
   comment = each("", " #", "\t# a -> b # c")
   expect parse("a -> a 50%\n{gap}title{gap}{words.join(gap)}{comment}\r\n")
-    == Grammar { ..parse("a -> a 50%"), title: words.join(" ") }
+    == Grammar { ..parse("a -> a 50%"), title: Title { text: words.join(" "), line: 2 } }
 }
 
 test "a rule can be named title" {
   start = each("title -> ", "title ->", "title->", "title-> ")
   rule = Rule { name: "title", line: 2, outcomes: [Outcome { rule: 0, keeps: 70, veer: -20 }] }
-  expect parse("title Here -> There\n{start}title 70% left 20 #a rule named title\n")
-    == Grammar { title: "Here -> There", spin: 3, wobble: 4, rules: [rule] }
+  expect parse("title Here -> There\n{start}title 70% left 20 #a rule named title\n") == Grammar {
+    title: Title { text: "Here -> There", line: 1 },
+    spin: 3,
+    wobble: 4,
+    rules: [rule],
+  }
 }
 
 test "outside a title, any # starts a comment" (word: Word) {

@@ -74,6 +74,9 @@ claim before io.save_or_print(_, _) {
 // Nor is anything saved or printed if --calm has raised a share too high.
 claim before io.save_or_print(_, _) { calm.raise_shares never failed }
 
+// Every film and cue sheet needs a river, and none is made from rules whose title is too long.
+claim before River.new(rules, _, _) { grammar.Grammar.check_title(rules) returned _ }
+
 // Nothing is saved to a path unless the latest look found no rules there.
 claim before io.save_or_print(out, _) {
   if out is some(path) { last rules_at(path) returned none }
@@ -90,14 +93,18 @@ fn filmed(written: grammar.Grammar, options: Options) -> Text {
     fail Failure.bad_rules(mistake.describe())
   }
 
+  // Any other mistake is reported first.
+  rules.check_title() catch mistake { fail Failure.bad_rules(mistake.describe()) }
+
+  title = rules.title?.text
   river = River(rules, options.seed, options.hops)
   if options.cues { return cues.sheet(river, rules) }
-  if options.play { return movie.svg(river, rules.title, options.seed, :playing) }
+  if options.play { return movie.svg(river, title, options.seed, :playing) }
   if options.still is some(time) {
-    return movie.svg(river, rules.title, options.seed, :stopped_at(time.tenths))
+    return movie.svg(river, title, options.seed, :stopped_at(time.tenths))
   }
 
-  film.svg(river, rules.title, options.seed)
+  film.svg(river, title, options.seed)
 }
 
 fn run(options: Options) {

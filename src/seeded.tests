@@ -10,6 +10,6 @@ test "seeds write different rules, of every habit" {
   written = List.filled_by(40, seed => grammar.parse(rules(seed)))
   expect Set.of(written.map(each => "{each.rules}")).size == 40
   for habit in Habit.all {
-    expect written.any(each => habit.names.any(name => (each.title else "").ends_with(name)))
+    expect written.any(each => habit.names.any(name => (each.title?.text else "").ends_with(name)))
   }
 }
