@@ -507,3 +507,13 @@ test "a title is set large enough to read, or else refused for having over 100 c
     }
   })
 }
+
+test "--hops can be a million, and no more" with scenarios {
+  halves = "{steady}a -> b 50%\nb -> c 50%\nc -> sinks\n"
+  with_tool(() => {
+    expect run_command("- --cues --hops 1000000", input: halves)
+      == CommandResult { stdout: run_command("- --cues", input: halves).stdout }
+    run = run_command("- --cues --hops {each(1_000_001, 1_000_000_000)}", input: halves)
+    expect run.exit_code == 2 and run.stdout == "" and run.stderr.contains("--hops")
+  })
+}
