@@ -13,6 +13,7 @@ pub type River { pub readonly hops: List<Hop>, pub readonly width: Int, pub read
 pub fn River.new(grammar: Grammar, seed: Int, limit: HopLimit) -> River uses nothing {
   claim terminates
   claim result.hops.size <= limit
+  claim result.hops.size <= 1_000_000  // Much more than this wouldn't fit in memory.
   claim is_sized_around(result, tree.grow(grammar, seed, limit))
 
   around(tree.grow(grammar, seed, limit))
