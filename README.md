@@ -13,8 +13,9 @@ Build it with `stet build`, which writes tmp/main. Then run it, and open the pic
     tmp/stone tmp/mine.rules --seed 10 --hops 800 > tmp/mine.svg
 
 `--seed` (1 by default) also decides the stone's wobble. `--hops` (3,000 by default) is the most
-hops to grow: the fewer, the sooner a tiring stone sinks. A million take about 4 seconds and 600 MB,
-but a browser is far slower: Chromium took 13 seconds to show 50,000, and minutes for 200,000.
+hops to grow, from 1 to 1,000,000: the fewer, the sooner a tiring stone sinks. A million take about
+4 seconds and 600 MB, but a browser is far slower: Chromium took 13 seconds to show 50,000, and
+minutes for 200,000.
 The exit code is 1 for a mistake in the rules, 2 for a wrong option or a file that can't be read,
 3 if the output can't be written, and 141 if it's piped to a program that stops reading too soon.
 
@@ -140,7 +141,8 @@ hop goes or how far, and they say nothing of what's drawn or what the cue sheet 
 tested that your rules, `--seed`, `--hops` and `--calm` are the ones that the film is made from.
 
 Proved of the tree, for any rules and seed, unless the program panics:
-- Every hop has less energy than its parent, and growth ends, with no more hops than `--hops`.
+- Every hop has less energy than its parent, and growth ends, with no more hops than `--hops`, and
+  never over a million.
 - A stone that skips on becomes every outcome of its rule, once each, and nothing else. Each new hop
   keeps its outcome's share of the energy, less what the wobble may take, and follows the rule that
   the outcome names.

@@ -16,7 +16,7 @@ const faintest_energy = 10_000
 pub const shallows = 150_000
 
 pub type Energy = Int where 0 <= it <= throw_energy
-pub type HopLimit = Int where it >= 1
+pub type HopLimit = Int where 1 <= it <= 1_000_000
 pub data Point { x: Int, y: Int }
 
 // One flight of the stone, from where its parent touched the water to `end`.

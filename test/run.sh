@@ -93,9 +93,20 @@ for unwritable in loop . nowhere/film fork/film "$(printf '%0300d' 0)"; do
   cat fork | expect_exit 3 "$PROGRAM" - --hops 20 -o "$unwritable"
 done
 
+# Rules that would fork almost forever make each output at the largest --hops, and no larger.
+echo 'a -> a 99% left 20, a 99% right 30' > lively
+for output in '' --play --still=end --cues; do
+  expect_exit 0 "$PROGRAM" lively --hops 1000000 $output
+  tail -n 1 out | grep -qE '</svg>| end$'
+  for hops in 1000001 1000000000 99999999999999999999; do
+    expect_exit 2 "$PROGRAM" lively --hops $hops $output
+  done
+done
+
 expect_exit 2 "$PROGRAM" missing
 expect_text err 'no such file or folder'
 
 expect_exit 0 "$PROGRAM" --help
 expect_text out usage
 expect_text out '--calm N'
+expect_text out '1 to 1000000'
