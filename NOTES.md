@@ -1,10 +1,11 @@
 # Notes
 
 ## Open questions
-- What should `--calm` do when it would raise a share above 99%? The ticket doesn't say, and such a
-  hop would break rule 1. For now the run is refused, with the share's line and exit code 1, as it
-  is if the share is raised by hand. So the willow takes `--calm` up to 3, the fern 10 and the
-  elm 15. Stopping such shares at 99% would allow any `--calm`, but needs an exception to rule 13.
+- Must rule 14 hold when a page treats two copies of the very same picture differently? They have
+  the same bytes, by rule 6, and so the second shows the first one's drawings. Pasted into a page,
+  they look and play as they do alone. But the second goes wrong if the page hides the first with
+  `display: none`, or if a script starts or pauses just one. For now README.md says to use `<img>`
+  for that. An option that names a copy would allow it inline.
 
 ## Rules that must always hold
 1. Every hop has less energy than the hop before it, so any grammar comes to rest.
@@ -51,8 +52,9 @@
 - A title's words are set one space apart. A title with no words, as in `title # draft`, is a
   mistake.
 - A skip with no rule, and a rule, setting or word that's given twice, are mistakes.
-- A share that `--calm` raises above 99% is a mistake even if no hop would use it. The first such
-  share is reported, and only once the rules as written have no mistake but a long title.
+- A share that `--calm` would raise past 99% is refused, with its line and exit code 1, even if no
+  hop would use it. The first such share is reported, and only once the rules as written have no
+  mistake but a long title.
 - `--print-rules` never minds how high `--calm` would raise a share, but N must still be 0 to 20.
 - `--print-rules` onto a file that already holds just those bytes succeeds without writing it.
 - Each hop of a beat takes its own flight time, at an even pace, so the weaker ones come down first.
