@@ -65,7 +65,7 @@ A much larger tree doesn't play smoothly: with `--hops 20000`, the elm froze for
 ## Several films in one web page
 
 Strips, stills and playing films can be pasted into one page, and each looks as it does alone. Every
-id in a picture begins with a hash of that picture, so different pictures keep to their own drawings.
+id in a picture begins with a hash of that picture, so different ones keep to their own drawings.
 
 Two copies of the very same picture have the same bytes, and so the second shows the first one's
 drawings. That only matters if your page treats them differently: by hiding the first with
@@ -170,10 +170,10 @@ Proved of `--calm`, for any rules:
 - Raising them fails if, and only if, a share would pass 99%, and then no film is saved or printed.
 
 Proved of every run:
-- Nothing is saved until the rules have been read and no mistake has been found, and only saving
-  changes a file. Finding the mistakes is only tested.
+- Nothing is saved until the rules have been read and reading them has found no mistake, and only
+  saving changes a file. Finding the mistakes is only tested.
 - No tree is grown, for any picture or cue sheet, until its rules have passed the check on the
-  title's length. Counting the characters is only tested.
+  title's length. What that check refuses is only tested.
 - Nothing is saved to `--out` unless the program has looked there and found no rules. Recognizing
   them is only tested. Rules that another program writes there during the save itself are lost.
 - Nothing but saving uses the clock or any chance besides the seed's. Growing and drawing use no
@@ -182,7 +182,7 @@ Proved of every run:
 Only tested:
 - Where hops go: their lengths, and the veer, spin, drift, mirror and wobble. test/pictures.py
   checks that those of four films haven't moved since earlier versions, and that their strips have
-  the same bytes.
+  the same bytes, but for the hash in their ids.
 - All of the drawing. src/audience.tests reads the finished SVG of generated films, of up to 150
   hops. It checks that nothing shifts between frames, that the throw starts at the figure, that each
   ghost and the bright line follow their hops in a paint that shows, that every sinking has a

@@ -56,7 +56,8 @@ test "a title of any length is given a size, and one that fits" {
 
 test "a title with keycaps is set as it is with waves in their place" {
   keycaps = "14159265358979".chars.map(digit => "{digit}\u{fe0f}\u{20e3}").join("")
-  expect size_of("Pi 3\u{fe0f}\u{20e3}.{keycaps} Skips") == size_of("Pi 🌊.{"🌊".repeat(14)} Skips")
+  waves = "🌊".repeat(14)
+  expect size_of("Pi 3\u{fe0f}\u{20e3}.{keycaps} Skips") == size_of("Pi 🌊.{waves} Skips")
 }
 
 // Characters of several parts, and their widths as Chromium measured them, with Noto Color Emoji.
