@@ -4,7 +4,7 @@ import ./camera { Spot }
 import ./film
 import ./grammar { Degrees, Grammar, Outcome, Rule }
 import ./river { River }
-import ./samples { AnyGrammar, SmallLimit }
+import ./samples { AnyGrammar, SmallLimit, steady }
 import ./seeded
 import ./starters { Starter }
 import ./svg { Mark, Paint, Window }
@@ -345,10 +345,10 @@ test "one branch is seen to land, and every other touch is on open water" (any: 
 test "the banks leave every ghost on the water, however wide or narrow the river is" {
   rules = each(
     "a -> sinks",
-    "wobble 0\nspin left 0\na -> a 50%, a 50%",
+    steady("a -> a 50%, a 50%"),
     "wobble 0\na -> a 70% left 20, a 70% right 20",
     "a -> b 99% left 90, b 99% right 90\nb -> b 99% spin left 0",
-    "wobble 0\nspin left 0\na -> a 99%, back 99% left 180\nback -> sinks",
+    steady("a -> a 99%, back 99% left 180\nback -> sinks"),
   )
   seed = each(1, 2, 3)
   expect_one_landing(River(grammar.parse(rules), seed, 1000), seed)
@@ -392,7 +392,7 @@ test "a hop that curls hard stays over the water, and in the frame" {
     "a -> c 99% spin left 178, c 99% spin right 178",
     "a -> b 99% left 90, b 99% right 90 mirror\nb -> c 99% spin left 180",
   )
-  river = River(grammar.parse("spin left 0\nwobble 0\n{rules}\nc -> sinks"), 1, 9)
+  river = River(grammar.parse(steady("{rules}\nc -> sinks")), 1, 9)
   expect_flights_over_water(watch(river, 1)[6])
 }
 

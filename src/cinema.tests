@@ -6,6 +6,7 @@ import ./cues
 import ./grammar { Grammar }
 import ./movie
 import ./river { River }
+import ./samples { fork }
 import ./svg { Mark }
 import ./tree { HopLimit }
 
@@ -333,7 +334,7 @@ test "the dust changes five times a second until the end, and there's always abo
 }
 
 test "a card is painted over the whole scene" {
-  showing = Showing(grammar.parse("a -> a 70% left 20, a 60% right 30"), 1, 9)
+  showing = Showing(grammar.parse(fork), 1, 9)
   card = each("title", "card: every way", "card: one way")
   marks = scene_of(svg.view(showing.still(showing.start_of(card)))).marks
   at = marks.find_where(mark => mark.ids.contains("/border")) else panic("there's no card")

@@ -1,9 +1,9 @@
-import ./samples { AnyGrammar, SmallLimit }
+import ./samples { AnyGrammar, SmallLimit, fork, fork_sheet, halves, halves_sheet, steady }
 import ./tree { Hop }
 
-fn expect_sheet(source: Str, limit: tree.HopLimit, expected: Str) {
-  rules = grammar.parse("wobble 0\nspin left 0\n{source}")
-  expect sheet(River(rules, 1, limit), rules) == "{expected}\n"
+fn sheet_of(source: Str, limit: tree.HopLimit = 3000) -> Text {
+  rules = grammar.parse(source)
+  sheet(River(rules, 1, limit), rules)
 }
 
 test "a fork's card interrupts the beats, and the bright hops name their rules" {
@@ -13,7 +13,7 @@ test "a fork's card interrupts the beats, and the bright hops name their rules" 
     veer -> plop 50% left 10
     plop -> sinks
     """
-  expect_sheet(rules, 3000, """
+  expect sheet_of(steady(rules)) == """
     0.0 title
     4.0 one stone
     6.0 beat 1: 1 flying, 0 sinking
@@ -26,57 +26,29 @@ test "a fork's card interrupts the beats, and the bright hops name their rules" 
     20.2 bright 2: long
     21.8 bright 3: plop
     23.3 end
-    """)
+
+    """
 }
 
 test "a stone that never forks has no card among its beats" {
-  rules = """
-    a -> b 50%
-    b -> c 50%
-    c -> sinks
-    """
-  expect_sheet(rules, 3000, """
-    0.0 title
-    4.0 one stone
-    6.0 beat 1: 1 flying, 0 sinking
-    8.0 beat 2: 1 flying, 0 sinking
-    9.0 stillness
-    11.0 card: one way
-    14.0 bright 1: a
-    16.0 bright 2: b
-    17.0 bright 3: c
-    17.5 end
-    """)
+  expect sheet_of(halves) == halves_sheet
 }
 
 test "a throw that lands leaves no beats" {
   rules = "home -> home 80% left 30 drift 100%, home 80% right 30 drift 100%"
-  expect_sheet(rules, 3000, """
+  expect sheet_of(steady(rules)) == """
     0.0 title
     4.0 one stone
     6.0 stillness
     8.0 card: one way
     11.0 bright 1: home
     13.0 end
-    """)
+
+    """
 }
 
 test "a hop sinks where the limit stops the tree, whatever its rule says" {
-  rules = "a -> a 70% left 20, a 60% right 30"
-  expect_sheet(rules, 7, """
-    0.0 title
-    4.0 one stone
-    6.0 beat 1: 1 flying, 0 sinking
-    8.0 card: every way
-    11.0 beat 2: 2 flying, 0 sinking
-    12.4 beat 3: 3 flying, 3 sinking
-    13.4 stillness
-    15.4 card: one way
-    18.4 bright 1: a
-    20.4 bright 2: a
-    21.8 bright 3: a
-    22.7 end
-    """)
+  expect sheet_of(steady(fork), 7) == fork_sheet
 }
 
 test "a fork counts the hop that lands, and a hop that falls short takes its whole time" {
@@ -86,7 +58,7 @@ test "a fork counts the hop that lands, and a hop that falls short takes its who
     back -> back 99%
     out -> sinks
     """
-  expect_sheet(rules, 3000, """
+  expect sheet_of(steady(rules)) == """
     0.0 title
     4.0 one stone
     6.0 beat 1: 1 flying, 0 sinking
@@ -100,12 +72,13 @@ test "a fork counts the hop that lands, and a hop that falls short takes its who
     24.0 bright 2: glide
     26.0 bright 3: out
     26.1 end
-    """)
+
+    """
 }
 
 test "numbers have no commas" {
-  rules = grammar.parse("a -> a 70% left 20, a 70% right 20\nwobble 0")
-  expect sheet(River(rules, 1, 2047), rules).contains(" beat 11: 1023 flying, 1023 sinking\n")
+  rules = "a -> a 70% left 20, a 70% right 20\nwobble 0"
+  expect sheet_of(rules, 2047).contains(" beat 11: 1023 flying, 1023 sinking\n")
 }
 
 // The shots' lengths in tenths and their names, worked out slowly from the rules for each shot.

@@ -4,9 +4,7 @@ import server/scenarios {
   CommandResult, check_all_or_nothing, main_host, read_file, read_file_bytes, run_command,
   write_file,
 }
-import ./samples { SmallLimit }
-
-const fork = "a -> a 70% left 20, a 60% right 30\n"
+import ./samples { SmallLimit, fork, fork_sheet, halves, halves_sheet, steady }
 
 fn with_tool(scene: fn()) {
   files = [("fork", fork), ("greedy", "\na -> a 100%\n"), ("old.svg", "an earlier film")]
@@ -217,23 +215,7 @@ test "whatever fails, the saved film is the old one or the new one" with scenari
   with_tool(() => check_all_or_nothing("fork --hops 3 -o old.svg"))
 }
 
-const steady = "wobble 0\nspin left 0\n"
-
 test "flights last longer on calmer water" with scenarios {
-  halves = "{steady}a -> b 50%\nb -> c 50%\nc -> sinks\n"
-  usual = """
-    0.0 title
-    4.0 one stone
-    6.0 beat 1: 1 flying, 0 sinking
-    8.0 beat 2: 1 flying, 0 sinking
-    9.0 stillness
-    11.0 card: one way
-    14.0 bright 1: a
-    16.0 bright 2: b
-    17.0 bright 3: c
-    17.5 end
-
-    """
   calmer = """
     0.0 title
     4.0 one stone
@@ -248,7 +230,7 @@ test "flights last longer on calmer water" with scenarios {
 
     """
   with_tool(() => {
-    expect run_command("- --cues --calm 0", input: halves) == CommandResult { stdout: usual }
+    expect run_command("- --cues --calm 0", input: halves) == CommandResult { stdout: halves_sheet }
     expect run_command("- --cues --calm 10", input: halves) == CommandResult { stdout: calmer }
   })
 }
@@ -275,14 +257,14 @@ test "another hop may land on calmer water" with scenarios {
 
     """
   with_tool(() => {
-    expect run_command("- --cues", input: steady + rules).stdout.contains("bright 2: long")
-    expect run_command("- --cues --calm 20", input: steady + rules)
+    expect run_command("- --cues", input: steady(rules)).stdout.contains("bright 2: long")
+    expect run_command("- --cues --calm 20", input: steady(rules))
       == CommandResult { stdout: sheet }
   })
 }
 
 test "a file's rules are calmed within --hops, and printed as they were written" with scenarios {
-  mine = "{steady}a -> a 70% left 20, a 60% right 30 drift 40% # mine\n"
+  mine = steady("a -> a 70% left 20, a 60% right 30 drift 40% # mine\n")
   sheet = """
     0.0 title
     4.0 one stone
@@ -386,23 +368,8 @@ const cr_rules =
   "# mine\rwobble 0\rspin left 0\ra -> a 70% left 20, a 60% right 30 # fork\rtitle Mine\r"
 
 test "rules whose lines end in a lone CR are read to the end" with scenarios {
-  sheet = """
-    0.0 title
-    4.0 one stone
-    6.0 beat 1: 1 flying, 0 sinking
-    8.0 card: every way
-    11.0 beat 2: 2 flying, 0 sinking
-    12.4 beat 3: 3 flying, 3 sinking
-    13.4 stillness
-    15.4 card: one way
-    18.4 bright 1: a
-    20.4 bright 2: a
-    21.8 bright 3: a
-    22.7 end
-
-    """
   with_tool(() => {
-    expect run_command("- --cues --hops 7", input: cr_rules) == CommandResult { stdout: sheet }
+    expect run_command("- --cues --hops 7", input: cr_rules) == CommandResult { stdout: fork_sheet }
     expect run_command("- --hops 7", input: cr_rules).stdout.contains(">or, Mine<")
     expect run_command("- --print-rules", input: cr_rules) == CommandResult { stdout: cr_rules }
   })
@@ -443,10 +410,9 @@ test "a title of 101 characters is refused, costs no file, and is still safe and
 test "a title of 100 characters is filmed, though ten are keycaps and a comment follows"
     with scenarios {
   keycaps = "0123456789".chars.map(digit => "{digit}\u{fe0f}\u{20e3}").join("")
-  halves = "{steady}a -> b 50%\nb -> c 50%\nc -> sinks\n"
   with_tool(() => {
     expect run_command("- --cues", input: "title {"skip ".repeat(18)} {keycaps} # draft\n{halves}")
-      == CommandResult { stdout: run_command("- --cues", input: halves).stdout }
+      == CommandResult { stdout: halves_sheet }
   })
 }
 
@@ -509,10 +475,9 @@ test "a title is set large enough to read, or else refused for having over 100 c
 }
 
 test "--hops can be a million, and no more" with scenarios {
-  halves = "{steady}a -> b 50%\nb -> c 50%\nc -> sinks\n"
   with_tool(() => {
     expect run_command("- --cues --hops 1000000", input: halves)
-      == CommandResult { stdout: run_command("- --cues", input: halves).stdout }
+      == CommandResult { stdout: halves_sheet }
     run = run_command("- --cues --hops {each(1_000_001, 1_000_000_000)}", input: halves)
     expect run.exit_code == 2 and run.stdout == "" and run.stderr.contains("--hops")
   })

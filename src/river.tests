@@ -1,15 +1,13 @@
-import ./samples { AnyGrammar, SmallLimit }
+import ./samples { AnyGrammar, SmallLimit, steady }
 
-fn steady(rules: Str) -> River {
-  River(grammar.parse("spin left 0\nwobble 0\n{rules}"), 1, 1000)
-}
+fn steady_river(rules: Str) -> River { River(grammar.parse(steady(rules)), 1, 1000) }
 
 fn indexes(hops: [Hop]) -> List<Size> { List.filled_by(hops.size, at => at) }
 
 fn landings(river: River) -> Int { river.hops.count(hop => hop.end.y >= river.width) }
 
 test "the branch that goes farthest is the one that crosses" {
-  river = steady("a -> b 60% left 60, b 50%\nb -> c 50% right 90, c 50%\nc -> sinks")
+  river = steady_river("a -> b 60% left 60, b 50%\nb -> c 50% right 90, c 50%\nc -> sinks")
   expect river.crossing() == [0, 2, 6]
   expect river.width == 1_750_001
   expect river.ways() == [4, 2, 2, 1, 1, 1, 1]
@@ -17,16 +15,16 @@ test "the branch that goes farthest is the one that crosses" {
 
 test "of branches that tie, only one lands" {
   rules = each("a -> a 70% left 20, a 70% right 20", "a -> a 50%, a 50%")
-  expect landings(steady(rules)) == 1
+  expect landings(steady_river(rules)) == 1
 }
 
 test "a throw that never skips crosses by itself" {
-  river = steady("a -> sinks")
+  river = steady_river("a -> sinks")
   expect river.crossing() == [0] and landings(river) == 1
 }
 
 test "the stone stops on the bank, and the other branches go on" {
-  river = steady(
+  river = steady_river(
     "a -> back 50%, side 50% left 90\nback -> side 50% left 180\nside -> end 50%\nend -> sinks"
   )
   expect river.crossing() == [0, 1]

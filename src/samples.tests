@@ -1,5 +1,42 @@
-// Generated grammars for the tests, which are small enough to grow quickly.
+// The rules that tests share, written or generated. They're small enough to grow quickly.
 import ./grammar { Degrees, Grammar, Outcome, Rule, Wobble }
+
+// The rules with no wobble, and with no spin unless an outcome has one. This adds two lines.
+pub fn steady(rules: Str) -> Text { "wobble 0\nspin left 0\n{rules}" }
+
+// A stone that never forks, and its cue sheet.
+pub const halves = steady("a -> b 50%\nb -> c 50%\nc -> sinks\n")
+pub const halves_sheet = """
+  0.0 title
+  4.0 one stone
+  6.0 beat 1: 1 flying, 0 sinking
+  8.0 beat 2: 1 flying, 0 sinking
+  9.0 stillness
+  11.0 card: one way
+  14.0 bright 1: a
+  16.0 bright 2: b
+  17.0 bright 3: c
+  17.5 end
+
+  """
+
+// A stone that forks at every touch, and its cue sheet if it's steady and may have seven hops.
+pub const fork = "a -> a 70% left 20, a 60% right 30\n"
+pub const fork_sheet = """
+  0.0 title
+  4.0 one stone
+  6.0 beat 1: 1 flying, 0 sinking
+  8.0 card: every way
+  11.0 beat 2: 2 flying, 0 sinking
+  12.4 beat 3: 3 flying, 3 sinking
+  13.4 stillness
+  15.4 card: one way
+  18.4 bright 1: a
+  20.4 bright 2: a
+  21.8 bright 3: a
+  22.7 end
+
+  """
 
 pub type SmallLimit = Int where 1 <= it <= 150
 

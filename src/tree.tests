@@ -1,9 +1,8 @@
 import ./grammar { Degrees }
-import ./samples { AnyGrammar, SmallLimit }
+import ./samples { AnyGrammar, SmallLimit, steady }
 
-// Grows rules with no wobble, and with no spin unless an outcome has one.
-fn steady(rules: Str, limit: HopLimit = 1000) -> List<Hop> {
-  grow(grammar.parse("spin left 0\nwobble 0\n{rules}"), 1, limit)
+fn steady_tree(rules: Str, limit: HopLimit = 1000) -> List<Hop> {
+  grow(grammar.parse(steady(rules)), 1, limit)
 }
 
 // Where the hops end, in thousandths of the throw.
@@ -12,13 +11,13 @@ fn touches(hops: [Hop]) -> List<(Int, Int)> {
 }
 
 test "a leap becomes a straight hop and two veers" {
-  hops = steady("leap -> hop 80%, hop 50% left 90, hop 40% right 30\nhop -> sinks")
+  hops = steady_tree("leap -> hop 80%, hop 50% left 90, hop 40% right 30\nhop -> sinks")
   expect touches(hops) == [(0, 1000), (0, 1800), (-500, 1000), (200, 1346)]
   expect hops.map(hop => hop.number) == [1, 2, 2, 2]
 }
 
 test "spin curls a hop, and its children too" {
-  hops = steady("a -> b 50% spin right 60\nb -> c 50%\nc -> sinks")
+  hops = steady_tree("a -> b 50% spin right 60\nb -> c 50%\nc -> sinks")
   expect touches(hops) == [(0, 1000), (250, 1433), (500, 1433)]
 }
 
@@ -28,28 +27,29 @@ test "the throw's spin curls the hops after it, and not its own touch" {
 }
 
 test "mirror swaps left and right in the rules that follow, and a second one swaps them back" {
-  hops =
-    steady("a -> b 50% left 90 mirror\nb -> c 50% left 90 mirror\nc -> d 50% left 90\nd -> sinks")
+  hops = steady_tree(
+    "a -> b 50% left 90 mirror\nb -> c 50% left 90 mirror\nc -> d 50% left 90\nd -> sinks"
+  )
   expect touches(hops) == [(0, 1000), (-500, 1000), (-500, 1250), (-625, 1250)]
 }
 
 test "drift turns a hop back toward the thrower, on either side" {
-  hops = steady("a -> b 50% left 90 drift 100%, b 50% right 90 drift 100%\nb -> sinks")
+  hops = steady_tree("a -> b 50% left 90 drift 100%, b 50% right 90 drift 100%\nb -> sinks")
   expect touches(hops) == [(0, 1000), (-354, 646), (354, 646)]
 }
 
 test "a stone that turns for home sinks in the shallows" {
-  hops = steady("a -> b 99% right 180\nb -> b 50%")
+  hops = steady_tree("a -> b 99% right 180\nb -> b 50%")
   expect touches(hops) == [(0, 1000), (0, 150)]
 }
 
 test "a hop too faint to see sinks" {
-  expect steady("a -> a 10%").map(hop => hop.energy) == [1_000_000, 100_000, 10_000, 1000]
+  expect steady_tree("a -> a 10%").map(hop => hop.energy) == [1_000_000, 100_000, 10_000, 1000]
 }
 
 test "the most generous grammar comes to rest, in the fullest tree that fits" {
   rules = "a -> a 99%, a 99%, a 99%"
-  expect [1, 3, 4, 120, 121].map(limit => steady(rules, limit).size) == [1, 1, 4, 40, 121]
+  expect [1, 3, 4, 120, 121].map(limit => steady_tree(rules, limit).size) == [1, 1, 4, 40, 121]
 }
 
 test "a hop is weaker and shorter than its parent" (any: AnyGrammar, seed: Int, limit: SmallLimit) {
