@@ -1,15 +1,22 @@
 // These tests run the real main on a simulated machine.
-import file_details
-import server/scenarios {
-  CommandResult, check_all_or_nothing, main_host, read_file, read_file_bytes, run_command,
-  write_file,
+import server/scenarios { CommandResult, read_file, run_command, write_file }
+import ./samples {
+  SmallLimit, cr_rules, fork, fork_sheet, halves, halves_sheet, lively, steady, too_long,
 }
-import ./samples { SmallLimit, fork, fork_sheet, halves, halves_sheet, steady }
 
-fn with_tool(scene: fn()) {
-  files = [("fork", fork), ("greedy", "\na -> a 100%\n"), ("old.svg", "an earlier film")]
+pub fn with_tool(scene: fn()) {
+  files = [("fork", fork), ("greedy", "\na -> a 100%\n"), ("old.svg", earlier_film)]
   scenarios.run(main, autostart: false, files: files.map(x => (x.0, x.1.bytes)), scene)
 }
+
+pub const earlier_film = "an earlier film"
+
+// The options that ask for each output that's made from a tree. The strip needs none.
+pub fn filmed_outputs(still_at: Str) -> List<Text> {
+  ["", "--play", "--still {still_at}", "--cues"]
+}
+
+pub fn all_outputs(still_at: Str) -> List<Text> { filmed_outputs(still_at) + ["--print-rules"] }
 
 test "the same rules make the same film, however they come and go" with scenarios {
   with_tool(() => {
@@ -78,7 +85,7 @@ test "each output has the strip's refusals" with scenarios {
       expect refusal.exit_code != 0 and run_command("{command} {output}") == refusal
     }
 
-    expect read_file("old.svg") == "an earlier film" and read_file("fork") == fork
+    expect read_file("old.svg") == earlier_film and read_file("fork") == fork
   })
 }
 
@@ -119,82 +126,12 @@ test "a seed's printed rules make the seed's film" with scenarios {
   })
 }
 
-test "a mistake is reported, and costs no file" with scenarios {
+test "a mistake is reported with its line, its word and what was expected" with scenarios {
   with_tool(() => {
     expect run_command("greedy -o old.svg") == CommandResult {
       exit_code: 1,
       stderr: "stone: line 2: at '100%': expected the energy that the hop keeps, from 1% to 99%\n",
     }
-
-    expect run_command("fork -o ./fork")
-      == CommandResult { exit_code: 2, stderr: "stone: --out would overwrite the rules\n" }
-    expect read_file("old.svg") == "an earlier film" and read_file("fork") == fork
-  })
-}
-
-const refused = CommandResult { exit_code: 2, stderr: "stone: --out would overwrite the rules\n" }
-
-test "my rules aren't replaced by a seed's rules, or by a starter's film" with scenarios {
-  command =
-    each("--seed 10 --print-rules", "--tree elm --hops 20", "--tree fern --still end", "--cues")
-  with_tool(() => {
-    expect run_command("{command} -o fork") == refused
-    expect read_file("fork") == fork
-  })
-}
-
-test "a file is replaced if, and only if, the program doesn't accept it as rules" (
-  seed: Int,
-  position: u16,
-  new_byte: u8?,
-) with scenarios {
-  command = each("fork", "-", "--tree elm", "--seed {seed}") + each(" --hops 1", " --print-rules")
-
-  // Some of this damage leaves other rules, and the rest makes a mistake.
-  whole = seeded.rules(seed).into_bytes()
-  var damaged = copy whole
-  index = Int(position) % whole.size
-  if new_byte is some(byte) { damaged.insert(index, byte) } else { damaged.truncate(index) }
-  with_tool(() => {
-    output = run_command(command, input: fork).stdout
-    for held in [whole, damaged] {
-      write_file("mine", held)
-      are_rules = run_command("mine --print-rules").exit_code == 0
-      saved = run_command("{command} -o mine", input: fork)
-      if are_rules and held != output.bytes {
-        expect saved == refused and read_file_bytes("mine") == held
-      } else {
-        expect saved == CommandResult {} and read_file("mine") == output
-      }
-    }
-  })
-}
-
-test "a file that can be written but not read is left alone" with scenarios {
-  with_tool(() => {
-    main_host().edit_disk(disk => {
-      with Fs, Disk, FileInfo, FileControl = edit disk { file_details.chmod("old.svg", 0o200) }
-    })
-
-    expect run_command("fork --hops 3 -o old.svg").exit_code == 3
-    expect read_file("old.svg") == "an earlier film"
-  })
-}
-
-test "rules can be printed onto a file that already holds just those bytes" with scenarios {
-  with_tool(() => {
-    expect run_command("fork --print-rules -o fork") == CommandResult {}
-    expect run_command("- --print-rules -o fork", input: fork) == CommandResult {}
-    expect run_command("- --print-rules -o fork", input: "{fork}\n") == refused
-    expect run_command("fork --print-rules") == CommandResult { stdout: fork }
-  })
-}
-
-test "a mistake in the rules is reported before an --out is refused" with scenarios {
-  with_tool(() => {
-    run = run_command("- -o fork", input: "a -> sinks\ntitle # draft\n")
-    expect run.exit_code == 1 and run.stderr.starts_with("stone: line 2: ")
-    expect read_file("fork") == fork
   })
 }
 
@@ -207,12 +144,7 @@ test "each other failure has its exit code" with scenarios {
       == CommandResult { exit_code: 2, stderr: "stone: \"x\": no such file or folder\n" }
     expect run_command("fork --tree elm").exit_code == 2
     expect run_command("fork --hops 0").exit_code == 2
-    expect run_command("fork --hops 3 -o nowhere/new.svg").exit_code == 3
   })
-}
-
-test "whatever fails, the saved film is the old one or the new one" with scenarios {
-  with_tool(() => check_all_or_nothing("fork --hops 3 -o old.svg"))
 }
 
 test "flights last longer on calmer water" with scenarios {
@@ -347,9 +279,7 @@ test "a share of 0% is a mistake on calmer water too" with scenarios {
   })
 }
 
-test "a share that's raised too high is reported, costs no file, and can still be printed"
-    with scenarios {
-  lively = "\na -> a 95%\n"
+test "a share that's raised too high is reported, and can still be printed" with scenarios {
   with_tool(() => {
     write_file("lively", lively)
     expect run_command("lively --calm 5 -o old.svg") == CommandResult {
@@ -358,14 +288,9 @@ test "a share that's raised too high is reported, costs no file, and can still b
         + "and every hop has to lose some energy\n",
     }
 
-    expect run_command("fork --calm 5 --hops 3 -o lively") == refused
-    expect read_file("old.svg") == "an earlier film" and read_file("lively") == lively
     expect run_command("lively --calm 5 --print-rules") == CommandResult { stdout: lively }
   })
 }
-
-const cr_rules =
-  "# mine\rwobble 0\rspin left 0\ra -> a 70% left 20, a 60% right 30 # fork\rtitle Mine\r"
 
 test "rules whose lines end in a lone CR are read to the end" with scenarios {
   with_tool(() => {
@@ -382,27 +307,15 @@ test "a lone CR counts toward a mistake's line" with scenarios {
   })
 }
 
-test "rules whose lines end in a lone CR are safe from --out" with scenarios {
-  with_tool(() => {
-    write_file("mine", cr_rules)
-    expect run_command("--tree elm --hops 20 -o mine") == refused and read_file("mine") == cr_rules
-  })
-}
-
-const too_long = "a -> sinks\ntitle {"skip ".repeat(19)}across\n"
-
-test "a title of 101 characters is refused, costs no file, and is still safe and can be printed"
-    with scenarios {
-  output = each("", " --play", " --still 7", " --cues")
+test "a title of 101 characters is refused, and can still be printed" with scenarios {
+  output = each(filmed_outputs(still_at: "7"))
   with_tool(() => {
     write_file("long", too_long)
-    expect run_command("long -o old.svg{output}") == CommandResult {
+    expect run_command("long -o old.svg {output}") == CommandResult {
       exit_code: 1,
       stderr: "stone: line 2: a title can have at most 100 characters\n",
     }
 
-    expect run_command("--tree elm --hops 20 -o long{output}") == refused
-    expect read_file("old.svg") == "an earlier film" and read_file("long") == too_long
     expect run_command("long --print-rules") == CommandResult { stdout: too_long }
   })
 }

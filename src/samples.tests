@@ -38,6 +38,14 @@ pub const fork_sheet = """
 
   """
 
+// The steady fork, with a title, and with a lone CR at the end of each line.
+pub const cr_rules =
+  "# mine\rwobble 0\rspin left 0\ra -> a 70% left 20, a 60% right 30 # fork\rtitle Mine\r"
+
+// These read as rules, but are refused at line 2: one with --calm 5, and the other for its title.
+pub const lively = "\na -> a 95%\n"
+pub const too_long = "a -> sinks\ntitle {"skip ".repeat(19)}across\n"
+
 pub type SmallLimit = Int where 1 <= it <= 150
 
 // Any grammar of up to three rules.
