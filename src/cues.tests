@@ -76,6 +76,93 @@ test "a fork counts the hop that lands, and a hop that falls short takes its who
     """
 }
 
+test "of two hops that tie, the first to grow lands" {
+  rules = """
+    a -> west 50% left 30, east 50% right 30
+    east -> sinks
+    west -> sinks
+    """
+  expect sheet_of(steady(rules)) == """
+    0.0 title
+    4.0 one stone
+    6.0 beat 1: 1 flying, 0 sinking
+    8.0 card: every way
+    11.0 beat 2: 1 flying, 1 sinking
+    12.0 stillness
+    14.0 card: one way
+    17.0 bright 1: a
+    19.0 bright 2: west
+    20.0 end
+
+    """
+}
+
+test "mirror turns a later veer the other way, and that decides which hop lands" {
+  rules = """
+    a -> b 80% left 40 mirror
+    b -> wide 50% right 40, out 50% left 40
+    wide -> sinks
+    out -> sinks
+    """
+  expect sheet_of(steady(rules)) == """
+    0.0 title
+    4.0 one stone
+    6.0 beat 1: 1 flying, 0 sinking
+    8.0 beat 2: 1 flying, 0 sinking
+    9.6 card: every way
+    12.6 beat 3: 1 flying, 1 sinking
+    13.4 stillness
+    15.4 card: one way
+    18.4 bright 1: a
+    20.4 bright 2: b
+    22.0 bright 3: out
+    22.8 end
+
+    """
+}
+
+test "a stone skips on with 1% of the throw's energy, and no less" {
+  rules = "a -> a 10%"
+  expect sheet_of(steady(rules)) == """
+    0.0 title
+    4.0 one stone
+    6.0 beat 1: 1 flying, 0 sinking
+    8.0 beat 2: 1 flying, 0 sinking
+    8.2 beat 3: 1 flying, 0 sinking
+    8.3 stillness
+    10.3 card: one way
+    13.3 bright 1: a
+    15.3 bright 2: a
+    15.5 bright 3: a
+    15.6 bright 4: a
+    15.7 end
+
+    """
+}
+
+test "hops that the landing removes still count toward the limit" {
+  rules = """
+    a -> far 90%, twig 40% left 60
+    far -> back 50% left 180
+    back -> sinks
+    twig -> leaf 50%
+    leaf -> sinks
+    """
+  expect sheet_of(steady(rules), 4) == """
+    0.0 title
+    4.0 one stone
+    6.0 beat 1: 1 flying, 0 sinking
+    8.0 card: every way
+    11.0 beat 2: 1 flying, 1 sinking
+    11.8 stillness
+    13.8 card: one way
+    16.8 bright 1: a
+    18.8 bright 2: far
+    20.6 end
+
+    """
+}
+
 test "numbers have no commas" {
   rules = "a -> a 70% left 20, a 70% right 20\nwobble 0"
   expect sheet_of(rules, 2047).contains(" beat 11: 1023 flying, 1023 sinking\n")

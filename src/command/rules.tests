@@ -32,13 +32,18 @@ test "a seed's printed rules make the seed's film" with scenarios {
 }
 
 test "a file and a starter can't both be given" with scenarios {
-  with_tool(() => { expect run_command("fork --tree elm").exit_code == 2 })
+  with_tool(() => {
+    run = run_command("fork --tree elm")
+    expect run.exit_code == 2 and run.stdout == "" and run.stderr.contains("either")
+  })
 }
 
 test "a file that's missing is named" with scenarios {
   with_tool(() => {
-    expect run_command("x")
-      == CommandResult { exit_code: 2, stderr: "stone: \"x\": no such file or folder\n" }
+    expect run_command("missing.rules {each("", "--cues")}") == CommandResult {
+      exit_code: 2,
+      stderr: "stone: \"missing.rules\": no such file or folder\n",
+    }
   })
 }
 

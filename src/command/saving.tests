@@ -117,6 +117,8 @@ test "a mistake in the rules is reported before an --out is refused" with scenar
 test "a file that can't be written has its own exit code" with scenarios {
   with_tool(() => {
     expect run_command("fork --hops 3 -o nowhere/new.svg").exit_code == 3
+    run = run_command("- --cues -o nowhere/cues.txt", input: "a -> sinks\n")
+    expect run.exit_code == 3 and run.stdout == ""
   })
 }
 

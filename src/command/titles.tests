@@ -47,6 +47,15 @@ test "any other mistake is reported before a title that's too long" with scenari
   })
 }
 
+test "an unused share that --calm raises too high is reported before a long title too"
+    with scenarios {
+  rules = "title {"skip ".repeat(19)}across\na -> a 94%\nunused -> a 95%\n"
+  with_tool(() => {
+    run = run_command("- --cues --calm 5", input: rules)
+    expect run.exit_code == 1 and run.stdout == "" and run.stderr.starts_with("stone: line 3: ")
+  })
+}
+
 // Each of these is one character to a reader.
 table Glyph | text: Str {
   narrow    | "i"
