@@ -4,68 +4,18 @@ import ./camera { Spot }
 import ./film
 import ./grammar { Degrees, Grammar, Outcome, Rule }
 import ./river { River }
-import ./samples { AnyGrammar, SmallLimit, steady }
-import ./seeded
-import ./starters { Starter }
-import ./svg { Mark, Paint, Window }
+import ./samples { AnyFilm, SmallLimit, steady }
+import ./scenes { Ghost, Scene, along, ghostly_hops, middle, watch }
+import ./svg { Mark, Paint }
 import ./tree { Point }
 
 // The film's numbers are written in tenths, so a place may be this far from the exact one.
 const rounding = 0.1
 
-// Rules that are wholly random seldom make a deep tree, so the program's own are tried too.
-pub type Rules = random(AnyGrammar) | starter(Starter) | from_seed
-pub data AnyFilm { rules: Rules, seed: Int, limit: SmallLimit }
-
-fn AnyFilm.river(self) -> River { River(@grammar(), @seed, @limit) }
-
-pub fn AnyFilm.grammar(self) -> Grammar {
-  match @rules {
-    :random(any) => any.grammar()
-    :starter(starter) => grammar.parse(starters.rules(starter))
-    :from_seed => grammar.parse(seeded.rules(@seed))
-  }
-}
-
-// A frame that shows the river. Its marks are measured from its own corner, as if it were 1,400 by
-// 1,050.
-pub data Scene { marks: List<Mark>, caption: Text }
-
-// The six small scenes, and then the large one.
-pub fn watch(river: River, seed: Int) -> List<Scene> {
-  page = svg.view(film.svg(river, none, seed))
-  [1, 2, 3, 5, 6, 7, 9].map(frame => Scene(page.windows[frame], page.marks))
-}
-
-fn Scene.new(window: Window, outside: [Mark]) -> Scene {
-  corner = window.top_left
-  zoom = 1400 / (window.bottom_right.x - corner.x)
-  below = Spot { x: (corner.x + window.bottom_right.x) / 2, y: window.bottom_right.y }
-  caption =
-    outside.first_where(mark => mark.shape == "text" and mark.points[0].distance(below) < 25)
-  Scene {
-    caption: caption?.words else "",
-    marks: window.marks.map(mark => Mark {
-      ..mark,
-      points: mark.points.map(at => Spot {
-        x: (at.x - corner.x) * zoom,
-        y: (at.y - corner.y) * zoom,
-      }),
-    }),
-  }
-}
-
-pub fn Scene.part(self, id: Str) -> List<Mark> { @marks.filter(mark => mark.ids.contains("/{id}")) }
-
 // The spot between the figure's feet. Its legs are the first dark line in the scene.
 fn Scene.feet(self) -> Spot {
   legs = @marks.first_where(mark => mark.stroke.color == "#111315") else panic("there's no figure")
   middle(legs.points.filter(point => point.y > 190))
-}
-
-pub fn middle(points: [Spot]) -> Spot {
-  count = F64(points.size)
-  Spot { x: points.sum(point => point.x) / count, y: points.sum(point => point.y) / count }
 }
 
 fn are_in_same_places(before: [Mark], after: [Mark]) -> Bool {
@@ -167,29 +117,6 @@ fn expect_flight(curve: [Spot], river: River, at: Size, spread: F64) {
   (onward, back, length) = (hop.start_heading, hop.end_heading + 180, start.distance(end))
   expect chart.leads(curve[0], curve[1], onward, chart.lead(start, onward, length))
   expect chart.leads(curve[3], curve[2], back, chart.lead(end, back, length))
-}
-
-// The drawing of one hop, which is its threads and then the rings where it came down.
-pub data Ghost { threads: List<Mark> = [], rings: List<Mark> = [] }
-
-pub fn Scene.ghosts(self) -> List<Ghost> {
-  var ghosts = List<Ghost>(), was_thread = false
-  for mark in @part("growth") {
-    is_thread = mark.shape == "path"
-    if is_thread and not was_thread { ghosts.push(Ghost {}) }
-    edit ghost = ghosts[ghosts.size - 1]
-    if is_thread { ghost.threads.push(mark) } else { ghost.rings.push(mark) }
-    was_thread = is_thread
-  }
-
-  ghosts
-}
-
-// The indexes of the hops that are ghosts, no more than `depth` along their branches.
-pub fn ghostly_hops(river: River, depth: Int) -> List<Int> {
-  List
-    .filled_by(river.hops.size, at => at)
-    .filter(at => at != river.winner and river.hops[at].number <= depth)
 }
 
 // Whether a journey of at most `depth` hops can go no farther than this one.
@@ -352,17 +279,6 @@ test "the banks leave every ghost on the water, however wide or narrow the river
   )
   seed = each(1, 2, 3)
   expect_one_landing(River(grammar.parse(rules), seed, 1000), seed)
-}
-
-// Spots all along a curve of four points.
-pub fn along(curve: [Spot], steps: Size = 16) -> List<Spot> {
-  List.filled_by(steps + 1, step => {
-    (gone, left) = (F64(step) / F64(steps), 1 - F64(step) / F64(steps))
-    pulls = [left.powi(3), 3 * left.powi(2) * gone, 3 * left * gone.powi(2), gone.powi(3)]
-    var spot = Spot { x: 0, y: 0 }
-    for at, pull in pulls { spot = spot.moved(pull * curve[at].x, pull * curve[at].y) }
-    spot
-  })
 }
 
 // The curve down the middle of a ghost's threads.

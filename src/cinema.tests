@@ -1,12 +1,12 @@
 // Checks the playing film against the strip and the cue sheet, by what a viewer sees in its SVG.
 // These tests don't ask the schedule when anything happens. Times are in tenths of a second.
-import ./audience { AnyFilm, Scene, along, ghostly_hops, middle, watch }
 import ./camera { Spot }
 import ./cues
 import ./grammar { Grammar }
 import ./movie
 import ./river { River }
-import ./samples { fork }
+import ./samples { AnyFilm, fork }
+import ./scenes { Scene, along, ghostly_hops, middle, watch }
 import ./svg { Mark }
 import ./tree { HopLimit }
 
@@ -319,7 +319,7 @@ test "a viewer that can't animate shows the last picture, which is where the fil
 }
 
 test "a still has no animation" (any: AnyFilm, time: u8) {
-  still = movie.svg(River(any.grammar(), any.seed, any.limit), none, 1, :stopped_at(time))
+  still = movie.svg(any.river(), none, 1, :stopped_at(time))
   expect not still.contains("<animate") and not still.contains("<set")
 }
 

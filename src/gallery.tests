@@ -1,10 +1,9 @@
 // Checks that films which are pasted into one web page each look as they do alone.
-import ./audience { AnyFilm, Rules }
 import ./film
 import ./grammar
 import ./movie
 import ./river { River }
-import ./samples { SmallLimit }
+import ./samples { AnyFilm, Rules, SmallLimit }
 import ./starters
 import ./svg
 
@@ -28,7 +27,7 @@ type Output = strip | playing | still(u8)
 data Run { any: AnyFilm, title: Text?, output: Output }
 
 fn Run.picture(self) -> Text {
-  river = River(@any.grammar(), @any.seed, @any.limit)
+  river = @any.river()
   match @output {
     :strip => film.svg(river, @title, @any.seed)
     :playing => movie.svg(river, @title, @any.seed, :playing)

@@ -1,5 +1,8 @@
 // The rules that tests share, written or generated. They're small enough to grow quickly.
 import ./grammar { Degrees, Grammar, Outcome, Rule, Wobble }
+import ./river { River }
+import ./seeded
+import ./starters { Starter }
 
 // The rules with no wobble, and with no spin unless an outcome has one. This adds two lines.
 pub fn steady(rules: Str) -> Text { "wobble 0\nspin left 0\n{rules}" }
@@ -71,5 +74,19 @@ fn rule(name: Str, line: Int, outcomes: [Outcome]) -> Rule {
     name,
     line,
     outcomes: outcomes.map(outcome => Outcome { ..outcome, rule: outcome.rule % 3 }),
+  }
+}
+
+// Rules that are wholly random seldom make a deep tree, so the program's own are tried too.
+pub type Rules = random(AnyGrammar) | starter(Starter) | from_seed
+pub data AnyFilm { rules: Rules, seed: Int, limit: SmallLimit }
+
+pub fn AnyFilm.river(self) -> River { River(@grammar(), @seed, @limit) }
+
+pub fn AnyFilm.grammar(self) -> Grammar {
+  match @rules {
+    :random(any) => any.grammar()
+    :starter(starter) => grammar.parse(starters.rules(starter))
+    :from_seed => grammar.parse(seeded.rules(@seed))
   }
 }

@@ -1,0 +1,75 @@
+// Finds the parts of a finished picture, such as its scenes and its ghosts, for the tests that
+// check them. It doesn't ask the camera or the drawing code where anything is.
+import ./camera { Spot }
+import ./film
+import ./river { River }
+import ./svg { Mark, Window }
+
+// A frame that shows the river. Its marks are measured from its own corner, as if it were 1,400 by
+// 1,050.
+pub data Scene { marks: List<Mark>, caption: Text }
+
+// The six small scenes, and then the large one.
+pub fn watch(river: River, seed: Int) -> List<Scene> {
+  page = svg.view(film.svg(river, none, seed))
+  [1, 2, 3, 5, 6, 7, 9].map(frame => Scene(page.windows[frame], page.marks))
+}
+
+fn Scene.new(window: Window, outside: [Mark]) -> Scene {
+  corner = window.top_left
+  zoom = 1400 / (window.bottom_right.x - corner.x)
+  below = Spot { x: (corner.x + window.bottom_right.x) / 2, y: window.bottom_right.y }
+  caption =
+    outside.first_where(mark => mark.shape == "text" and mark.points[0].distance(below) < 25)
+  Scene {
+    caption: caption?.words else "",
+    marks: window.marks.map(mark => Mark {
+      ..mark,
+      points: mark.points.map(at => Spot {
+        x: (at.x - corner.x) * zoom,
+        y: (at.y - corner.y) * zoom,
+      }),
+    }),
+  }
+}
+
+pub fn Scene.part(self, id: Str) -> List<Mark> { @marks.filter(mark => mark.ids.contains("/{id}")) }
+
+// The drawing of one hop, which is its threads and then the rings where it came down.
+pub data Ghost { threads: List<Mark> = [], rings: List<Mark> = [] }
+
+pub fn Scene.ghosts(self) -> List<Ghost> {
+  var ghosts = List<Ghost>(), was_thread = false
+  for mark in @part("growth") {
+    is_thread = mark.shape == "path"
+    if is_thread and not was_thread { ghosts.push(Ghost {}) }
+    edit ghost = ghosts[ghosts.size - 1]
+    if is_thread { ghost.threads.push(mark) } else { ghost.rings.push(mark) }
+    was_thread = is_thread
+  }
+
+  ghosts
+}
+
+// The indexes of the hops that are ghosts, no more than `depth` along their branches.
+pub fn ghostly_hops(river: River, depth: Int) -> List<Int> {
+  List
+    .filled_by(river.hops.size, at => at)
+    .filter(at => at != river.winner and river.hops[at].number <= depth)
+}
+
+pub fn middle(points: [Spot]) -> Spot {
+  count = F64(points.size)
+  Spot { x: points.sum(point => point.x) / count, y: points.sum(point => point.y) / count }
+}
+
+// Spots all along a curve of four points.
+pub fn along(curve: [Spot], steps: Size = 16) -> List<Spot> {
+  List.filled_by(steps + 1, step => {
+    (gone, left) = (F64(step) / F64(steps), 1 - F64(step) / F64(steps))
+    pulls = [left.powi(3), 3 * left.powi(2) * gone, 3 * left * gone.powi(2), gone.powi(3)]
+    var spot = Spot { x: 0, y: 0 }
+    for at, pull in pulls { spot = spot.moved(pull * curve[at].x, pull * curve[at].y) }
+    spot
+  })
+}
