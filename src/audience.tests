@@ -5,7 +5,7 @@ import ./film
 import ./grammar { Degrees, Grammar, Outcome, Rule }
 import ./river { River }
 import ./samples { AnyFilm, SmallLimit, steady }
-import ./scenes { Ghost, Scene, along, ghostly_hops, middle, watch }
+import ./scenes { Ghost, Scene, StripFrame, along, ghostly_hops, middle, watch }
 import ./svg { Mark, Paint }
 import ./tree { Point }
 
@@ -34,7 +34,10 @@ test "ten frames lie in reading order on the page, apart from each other, and th
   for frame, window in page.windows {
     (start, end) = (window.top_left, window.bottom_right)
     expect 0 < start.x and end.x < page.width and 0 < start.y and end.y < page.height
-    expect (end.x - start.x).is_near(if frame == 9 { 1436 } else { 468 }, rounding)
+    expect (end.x - start.x).is_near(
+      if frame == Int(StripFrame.large) { 1436 } else { 468 },
+      rounding,
+    )
     expect (end.y - start.y).is_near(0.75 * (end.x - start.x), rounding)
     for earlier in page.windows[..frame] {
       is_beside = start.y == earlier.top_left.y and start.x > earlier.bottom_right.x
@@ -44,7 +47,7 @@ test "ten frames lie in reading order on the page, apart from each other, and th
 }
 
 test "neither the growth nor the land shifts from one frame to the next" (any: AnyFilm) {
-  scenes = watch(any.river(), any.seed)
+  scenes = watch(any.river(), any.seed).scenes
   for at, after in scenes[1..] {
     before = scenes[at]
     grown = before.part("growth")
@@ -56,9 +59,9 @@ test "neither the growth nor the land shifts from one frame to the next" (any: A
 }
 
 test "in every frame, the figure stands where the throw begins" (any: AnyFilm) {
-  scenes = watch(any.river(), any.seed)
-  start = scenes[6].part("crossing")[0].points[0]
-  for scene in scenes {
+  strip = watch(any.river(), any.seed)
+  start = strip.scene(:large).part("crossing")[0].points[0]
+  for scene in strip.scenes {
     // The figure's stride puts its feet a little to one side.
     expect scene.feet().x.is_near(start.x, 10) and start.y - 15 < scene.feet().y < start.y
   }
@@ -128,7 +131,7 @@ fn is_tip(river: River, at: Size, depth: Int) -> Bool {
 test "each ghost is drawn where its hop went, and blossoms if it sank" (any: AnyFilm) {
   river = any.river()
   hops = ghostly_hops(river, river.hops.size)
-  ghosts = watch(river, any.seed)[6].ghosts()
+  ghosts = watch(river, any.seed).scene(:large).ghosts()
   expect ghosts.size == hops.size
   for index, ghost in ghosts {
     at = hops[index]
@@ -147,9 +150,10 @@ test "each ghost is drawn where its hop went, and blossoms if it sank" (any: Any
 
 test "each frame shows the hops and the ways that its caption counts" (any: AnyFilm) {
   river = any.river()
-  scenes = watch(river, any.seed)
-  expect scenes[0].caption == "one stone" and scenes[0].ghosts().is_empty()
-  for scene in scenes[1..6] {
+  strip = watch(river, any.seed)
+  expect strip.scene(:one_stone).caption == "one stone"
+    and strip.scene(:one_stone).ghosts().is_empty()
+  for scene in strip.growing_scenes() {
     depth = scene.caption.words().get(1)?.to_int() else panic("the caption counts no hops")
     ways = List.filled_by(river.hops.size, at => is_tip(river, at, depth)).count(is_way => is_way)
     expect scene.caption
@@ -157,8 +161,8 @@ test "each frame shows the hops and the ways that its caption counts" (any: AnyF
     expect scene.ghosts().size == ghostly_hops(river, depth).size
   }
 
-  expect scenes[5].ghosts().size == river.hops.size - 1
-  expect scenes[6].caption == "across in {river.crossing().size.with_noun("hop", "hops")}"
+  expect strip.scene(:whole_tree).ghosts().size == river.hops.size - 1
+  expect strip.scene(:large).caption == "across in {river.crossing().size.with_noun("hop", "hops")}"
 }
 
 // How much a paint lightens black, from 0 to 1.
@@ -170,7 +174,7 @@ fn glow(paint: Paint) -> F64 {
 }
 
 test "every ghost can be seen, in every frame that has it" (any: AnyFilm) {
-  for scene in watch(any.river(), any.seed) {
+  for scene in watch(any.river(), any.seed).scenes {
     for ghost in scene.ghosts() {
       // A line's width is in the page's pixels.
       expect ghost.threads.all(thread => glow(thread.stroke) > 0.3 and thread.line_width > 0.25)
@@ -182,10 +186,11 @@ test "every ghost can be seen, in every frame that has it" (any: AnyFilm) {
 
 test "only the last frame has the throw that crossed, which outshines every ghost" (any: AnyFilm) {
   river = any.river()
-  scenes = watch(river, any.seed)
-  expect scenes[..6].all(scene => scene.part("crossing").is_empty())
+  strip = watch(river, any.seed)
+  expect strip.small_scenes().all(scene => scene.part("crossing").is_empty())
 
-  [halo, edge, gleam, line] = scenes[6].part("crossing") else panic("the crossing has four layers")
+  [halo, edge, gleam, line] =
+    strip.scene(:large).part("crossing") else panic("the crossing has four layers")
   expect [halo, edge, gleam].all(layer => layer.points == line.points)
   expect glow(halo.stroke) > 0.4 and glow(gleam.stroke) > 0.4
   expect line.points.size == 4 * river.crossing().size
@@ -194,11 +199,11 @@ test "only the last frame has the throw that crossed, which outshines every ghos
   }
 
   expect glow(line.stroke) == 1 and line.line_width > 3
-  for mark in scenes[6].part("growth") { expect glow(mark.stroke) < 0.65 }
+  for mark in strip.scene(:large).part("growth") { expect glow(mark.stroke) < 0.65 }
 }
 
 test "the bright line has a dark edge, over all that could crowd it" (any: AnyFilm) {
-  scene = watch(any.river(), any.seed)[6]
+  scene = watch(any.river(), any.seed).scene(:large)
   line = scene.part("crossing").last() else panic("there's no crossing")
   at = scene.marks.find_last_where(mark => mark.points == line.points and glow(mark.stroke) < 0.1)
     else panic("nothing dark follows the line")
@@ -242,8 +247,8 @@ const near_bank = "#1c1f21"
 
 fn expect_one_landing(river: River, seed: Int) {
   chart = Chart(river)
-  scenes = watch(river, seed)
-  ground = scenes[6].ground()
+  strip = watch(river, seed)
+  ground = strip.scene(:large).ground()
   for at, hop in river.hops {
     // A branch that ties with the winner comes down at the water's very edge.
     touch = chart.spot(hop.end)
@@ -253,10 +258,10 @@ fn expect_one_landing(river: River, seed: Int) {
     }
   }
 
-  stone = scenes[6].part("stone").last() else panic("there's no stone")
+  stone = strip.scene(:large).part("stone").last() else panic("there's no stone")
   expect color_at(ground, middle(stone.points)) == far_bank
   expect middle(stone.points).distance(chart.spot(river.hops[river.winner].end)) < 40
-  for scene in scenes {
+  for scene in strip.scenes {
     expect color_at(scene.ground(), Spot { x: scene.feet().x, y: 210 }) == near_bank
 
     // No water is painted over the growth.
@@ -309,7 +314,7 @@ test "a hop that curls hard stays over the water, and in the frame" {
     "a -> b 99% left 90, b 99% right 90 mirror\nb -> c 99% spin left 180",
   )
   river = River(grammar.parse(steady("{rules}\nc -> sinks")), 1, 9)
-  expect_flights_over_water(watch(river, 1)[6])
+  expect_flights_over_water(watch(river, 1).scene(:large))
 }
 
 // A bundle's outer threads and a blossom's rings may pass the shore, but only under the land.
@@ -329,7 +334,7 @@ fn expect_nothing_on_land(scene: Scene) {
 test "a thick trunk that leaves sideways doesn't show above the thrower's bank" {
   rules = grammar.parse("spin left 180\na -> a 70% spin left 0, a 70% spin left 0")
   river = River(rules, 1, 1100)
-  expect_nothing_on_land(watch(river, 1)[6])
+  expect_nothing_on_land(watch(river, 1).scene(:large))
 }
 
 type LongShare = Int where 60 <= it <= 99
@@ -352,7 +357,7 @@ test "every flight is over the water, and nothing grows on the land" (
     rules: [Rule { name: "swoop", line: 1, outcomes }],
   }
 
-  scene = watch(River(rules, seed, limit), seed)[6]
+  scene = watch(River(rules, seed, limit), seed).scene(:large)
   expect_flights_over_water(scene)
   expect_nothing_on_land(scene)
 }

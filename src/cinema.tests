@@ -6,7 +6,7 @@ import ./grammar { Grammar }
 import ./movie
 import ./river { River }
 import ./samples { AnyFilm, fork }
-import ./scenes { Scene, along, ghostly_hops, middle, watch }
+import ./scenes { Scene, Strip, StripFrame, along, ghostly_hops, middle, watch }
 import ./svg { Mark }
 import ./tree { HopLimit }
 
@@ -14,7 +14,7 @@ import ./tree { HopLimit }
 data Cue { start: Int, name: Text }
 
 // A film, with its cue sheet and the scenes of its strip.
-type Showing { river: River, seed: Int, cues: List<Cue>, strip: List<Scene>, playing: Text }
+type Showing { river: River, seed: Int, cues: List<Cue>, strip: Strip, playing: Text }
 
 fn Showing.new(rules: Grammar, seed: Int, limit: HopLimit) -> Showing {
   river = River(rules, seed, limit)
@@ -143,7 +143,7 @@ fn pair_off(
 fn Showing.expect_ghosts(self, scene: Scene, time: Int) {
   hops = ghostly_hops(@river, @river.hops.size)
   var expected = List<Mark>()
-  for index, ghost in @strip[6].ghosts() {
+  for index, ghost in @strip.scene(:large).ghosts() {
     flown = time - @start_of("beat {@river.hops[hops[index]].number}")
     length = @flight_time(hops[index])
     if flown < 0 { continue }
@@ -164,7 +164,7 @@ fn length_of(points: [Spot]) -> F64 {
 }
 
 fn Showing.expect_bright_line(self, scene: Scene, time: Int) {
-  layers = @strip[6].part("crossing")
+  layers = @strip.scene(:large).part("crossing")
   var drawn = 0.0
   for step, at in @river.crossing() {
     flown = F64(time - @start_of("bright {step + 1}")) / F64(@flight_time(at))
@@ -197,7 +197,7 @@ fn Showing.expect_shot(self, scene: Scene, time: Int) {
     "title" => expect first_line == "Every Way"
     "card: every way" => expect first_line == "At each touch"
     "card: one way" => {
-      sunk = @strip[6].ghosts().count(ghost => ghost.rings.size == 3)
+      sunk = @strip.scene(:large).ghosts().count(ghost => ghost.rings.size == 3)
       words = if sunk == 0 { "There was only" } else { "{sunk.with_noun("way", "ways")}, it sank." }
       expect first_line == words
     }
@@ -205,14 +205,14 @@ fn Showing.expect_shot(self, scene: Scene, time: Int) {
       expect first_line is none and scene.part("border").is_empty()
 
       // Winding up, the figure leans to the side, so only the heights of its parts are compared.
-      pose = match name {
-        "one stone" => 0
-        "beat 1" => 1
-        "end" => 6
-        else => 2
+      same_pose: StripFrame = match name {
+        "one stone" => :one_stone
+        "beat 1" => :first_growth
+        "end" => :large
+        else => :second_growth
       }
 
-      [seen, expected] = [figure_in(scene), figure_in(@strip[pose])].map(figure => {
+      [seen, expected] = [figure_in(scene), figure_in(@strip.scene(same_pose))].map(figure => {
         figure.flat_map(mark => mark.points).map(point => (point.y * 1000).round())
       }) else panic("there are two figures")
 
@@ -276,7 +276,7 @@ fn Showing.expect_large_frame(self, picture: Str) {
   seen.remove(
     seen.find_where(mark => mark.fill.color == "url(#grain-tile)") else panic("there's no grain")
   )
-  expected = without_dust(@strip[6].marks).map(mark => unzoomed(mark))
+  expected = without_dust(@strip.scene(:large).marks).map(mark => unzoomed(mark))
   expect_marks(seen, expected)
   for at, mark in expected {
     expect if mark.ids.contains("/growth") {

@@ -1,5 +1,6 @@
 import ./grammar
 import ./samples { AnyGrammar, SmallLimit }
+import ./scenes { StripFrame, scene_frames }
 
 // The text between each `before` and the next `after`.
 fn each_between(text: Str, before: Str, after: Str) -> List<Str> {
@@ -13,17 +14,17 @@ fn plain_strip(river: River, subtitle: Text?, seed: Int) -> Text {
 }
 
 // The frames that show the river.
-fn scenes(picture: Str) -> List<Str> {
+fn scenes_in(picture: Str) -> List<Str> {
   each_between(picture, "<g class=\"frame\"", "url(#grain)")
     .filter(frame => frame.contains("#backdrop"))
 }
 
 test "each frame has all the growth of the one before, unmoved, and only the last has the crossing" {
   picture = plain_strip(River(grammar.parse("a -> a 70% left 20, a 70% right 20"), 1, 200), none, 1)
-  frames = scenes(picture)
+  frames = scenes_in(picture)
   expect frames.map(frame => each_between(frame, "<use href=\"#growth-", "\"/>").join(""))
     == ["", "1", "12", "123", "1234", "12345", "12345"]
-  expect frames.find_where(frame => frame.contains("#crossing")) == 6
+  expect frames.find_where(frame => frame.contains("#crossing")) == scene_frames.find(:large)
 
   // Nothing inside a frame is moved until after its growth and foreground.
   for frame in frames {
@@ -52,6 +53,7 @@ test "the cards open the film, interrupt it, and count the ways that sank" {
     plain_strip(River(grammar.parse("a -> b 70%, b 60%, b 50%\nb -> sinks"), 1, 200), "Oak", 1)
   frames = each_between(picture, "<g class=\"frame\"", "url(#grain)")
   expect frames.size == 10 and frames.count(frame => frame.contains("#border")) == 3
-  expect frames[0].contains("or, Oak") and frames[4].contains("At each touch")
-  expect frames[8].contains("2 ways, it sank.")
+  expect frames[Int(StripFrame.title)].contains("or, Oak")
+  expect frames[Int(StripFrame.every_way)].contains("At each touch")
+  expect frames[Int(StripFrame.one_way)].contains("2 ways, it sank.")
 }

@@ -4,6 +4,7 @@ import ./grammar
 import ./movie
 import ./river { River }
 import ./samples { AnyFilm, Rules, SmallLimit }
+import ./scenes { StripFrame }
 import ./starters
 import ./svg
 
@@ -18,7 +19,8 @@ test "a fern that's pasted below an elm is still a fern" {
 test "a title that looks like an id is shown as it was written" {
   title = each("url(#gate)", "a id=\"gate\"", "a href=\"#gate\"", "fill=\"url(#gate)\"")
   page = svg.view(film.svg(River(grammar.parse("a -> sinks"), 1, 1), title, 1))
-  expect page.windows[0].marks.any(mark => mark.words.replace("&quot;", "\"") == "or, {title}")
+  card = page.windows[Int(StripFrame.title)]
+  expect card.marks.any(mark => mark.words.replace("&quot;", "\"") == "or, {title}")
 }
 
 type Output = strip | playing | still(u8)

@@ -9,11 +9,40 @@ import ./svg { Mark, Window }
 // 1,050.
 pub data Scene { marks: List<Mark>, caption: Text }
 
-// The six small scenes, and then the large one.
-pub fn watch(river: River, seed: Int) -> List<Scene> {
-  page = svg.view(film.svg(river, none, seed))
-  [1, 2, 3, 5, 6, 7, 9].map(frame => Scene(page.windows[frame], page.marks))
+// The strip's frames, in reading order.
+pub table StripFrame | is_card: Bool {
+  title              | true
+  one_stone          | false
+  first_growth       | false
+  second_growth      | false
+  every_way          | true
+  third_growth       | false
+  fourth_growth      | false
+  whole_tree         | false
+  one_way            | true
+  large              | false
 }
+
+// The frames that show the river, in reading order.
+pub const scene_frames = StripFrame.all.filter(frame => not frame.is_card)
+
+// There's a scene for each of `scene_frames`.
+pub data Strip { scenes: List<Scene> }
+
+pub fn watch(river: River, seed: Int) -> Strip {
+  page = svg.view(film.svg(river, none, seed))
+  Strip { scenes: scene_frames.map(frame => Scene(page.windows[Int(frame)], page.marks)) }
+}
+
+pub fn Strip.scene(self, frame: StripFrame) -> read Scene {
+  @scenes[scene_frames.find(frame) else panic("{frame} is a card")]
+}
+
+// Every scene but the large one.
+pub fn Strip.small_scenes(self) -> [Scene] { @scenes[..@scenes.size - 1] }
+
+// The small scenes that come after the throw.
+pub fn Strip.growing_scenes(self) -> [Scene] { @small_scenes()[1..] }
 
 fn Scene.new(window: Window, outside: [Mark]) -> Scene {
   corner = window.top_left

@@ -11,7 +11,8 @@ import xml.etree.ElementTree as xml
 
 import darkroom
 
-SCENES = [1, 2, 3, 5, 6, 7, 9]
+# The strip's frames, in reading order. A scene shows the river.
+FRAMES = ["card", "scene", "scene", "scene", "card", "scene", "scene", "scene", "card", "scene"]
 
 # The bright line and its edge may cover a ghost that's within this many pixels of their middle.
 LINE_REACH = 14
@@ -58,7 +59,7 @@ class Film:
         root = xml.fromstring(picture)
         named = {element.get("id"): element for element in root.iter()}
         frames = [group for group in root if group.get("class") == "frame"]
-        scenes = [frames[at] for at in SCENES]
+        scenes = [frame for frame, kind in zip(frames, FRAMES, strict=True) if kind == "scene"]
         self.picture = picture
 
         # Each scene after the first adds a layer of growth, but for the large one, which has all five.
