@@ -1,3 +1,5 @@
+import ./scenes { title_size }
+
 expect before_crossing(1830).text().contains(">1,830 ways, it sank.<")
 expect before_crossing(1).text().contains(">1 way, it sank.<")
 expect not before_crossing(0).text().contains("sank")
@@ -20,10 +22,7 @@ const measured: List<Int> = [
   50, 28, 28, 44, 28, 72, 50, 50, 50, 50, 39, 39, 28, 50, 44, 67, 44, 44, 39, 40, 27, 40, 54,
 ]
 
-fn size_of(title: Str) -> F64 {
-  byline = opening(title, 1).text().cut_text("\" font-style=\"italic\">or, ").0
-  byline.cut_last('"').1?.to_float() else panic("the title has no size")
-}
+fn size_of(title: Str) -> F64 { title_size(opening(title, 1).text()) }
 
 // The ornaments begin just over 500 from the middle of the card.
 fn expect_clear_of_ornaments(title: Str) {

@@ -1,16 +1,11 @@
 import ./grammar
 import ./samples { AnyGrammar, SmallLimit }
 import ./scenes { StripFrame, scene_frames }
+import ./svg as viewer { unstamped }
 
 // The text between each `before` and the next `after`.
 fn each_between(text: Str, before: Str, after: Str) -> List<Str> {
   text.split_text(before).list()[1..].map(rest => rest.cut_text(after).0)
-}
-
-// The strip, without the stamp that begins each of its ids.
-fn plain_strip(river: River, subtitle: Text?, seed: Int) -> Text {
-  picture = svg(river, subtitle, seed)
-  picture.replace(each_between(picture, " id=\"", "_")[0] + "_", "")
 }
 
 // The frames that show the river.
@@ -20,7 +15,8 @@ fn scenes_in(picture: Str) -> List<Str> {
 }
 
 test "each frame has all the growth of the one before, unmoved, and only the last has the crossing" {
-  picture = plain_strip(River(grammar.parse("a -> a 70% left 20, a 70% right 20"), 1, 200), none, 1)
+  picture =
+    unstamped(svg(River(grammar.parse("a -> a 70% left 20, a 70% right 20"), 1, 200), none, 1))
   frames = scenes_in(picture)
   expect frames.map(frame => each_between(frame, "<use href=\"#growth-", "\"/>").join(""))
     == ["", "1", "12", "123", "1234", "12345", "12345"]
@@ -39,7 +35,7 @@ test "every ghost is drawn once, and never before its parent" (
   limit: SmallLimit,
 ) {
   river = River(any.grammar(), seed, limit)
-  picture = plain_strip(river, none, seed)
+  picture = unstamped(svg(river, none, seed))
   layers =
     each_between(picture, "<g id=\"growth-", "</g>").map(layer => layer.cut_text("\">").1 else "")
 
@@ -50,7 +46,7 @@ test "every ghost is drawn once, and never before its parent" (
 
 test "the cards open the film, interrupt it, and count the ways that sank" {
   picture =
-    plain_strip(River(grammar.parse("a -> b 70%, b 60%, b 50%\nb -> sinks"), 1, 200), "Oak", 1)
+    unstamped(svg(River(grammar.parse("a -> b 70%, b 60%, b 50%\nb -> sinks"), 1, 200), "Oak", 1))
   frames = each_between(picture, "<g class=\"frame\"", "url(#grain)")
   expect frames.size == 10 and frames.count(frame => frame.contains("#border")) == 3
   expect frames[Int(StripFrame.title)].contains("or, Oak")

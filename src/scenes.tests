@@ -87,6 +87,13 @@ pub fn ghostly_hops(river: River, depth: Int) -> List<Int> {
     .filter(at => at != river.winner and river.hops[at].number <= depth)
 }
 
+// The font size of the user's title, in a picture or in its first card alone.
+pub fn title_size(drawing: Str) -> F64 {
+  (before, some(_)) =
+    drawing.cut_text("\" font-style=\"italic\">or, ") else panic("there's no title")
+  before.cut_last('"').1?.to_float() else panic("the title has no size")
+}
+
 pub fn middle(points: [Spot]) -> Spot {
   count = F64(points.size)
   Spot { x: points.sum(point => point.x) / count, y: points.sum(point => point.y) / count }

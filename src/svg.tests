@@ -52,6 +52,16 @@ pub fn ids(source: Str) -> Set<Text> {
   Set.of(named.keys())
 }
 
+// A picture, or one of its ids, without the stamp that begins each id. The first underscore ends a
+// stamp, if there is one.
+pub fn unstamped(text: Str) -> Text {
+  (before, some(_)) = text.cut('_') else return text
+  text.replace(before.last_bytes(stamp_letters) + "_", "")
+}
+
+// A stamp is an s and 16 hex digits.
+const stamp_letters = 17
+
 type Element { name: Text, attributes: Map<Text, Text>, children: List<Element>, words: Text }
 
 const name_letters = ascii_set_where(c => c is 'a'..='z' | 'A'..='Z' | '0'..='9' | '-')
@@ -175,9 +185,6 @@ fn Page.draw(edit self, element: Element, outer: Pen, named: Map<Text, Element>)
     }
   }
 }
-
-// An id without its picture's stamp, if it has one.
-fn unstamped(id: Str) -> Str { id.cut('_').1 else id }
 
 fn referent(address: Str, named: Map<Text, Element>) -> read Element {
   id = address.trim_prefix("url(").trim_suffix(")").trim_prefix("#")

@@ -2,6 +2,7 @@
 import server/scenarios { CommandResult, read_file, run_command, write_file }
 import ../main { filmed_outputs, with_tool }
 import ../samples { fork, halves, halves_sheet, too_long }
+import ../scenes { title_size }
 
 test "the first card shows a title that has a # or an arrow" with scenarios {
   (written, shown) = each(
@@ -99,9 +100,7 @@ test "a title is set large enough to read, or else refused for having over 100 c
       }
 
       expect run.exit_code == 0
-      if output == "--cues" { continue }
-      font_size = run.stdout.cut_text("\" font-style=\"italic\">or, ").0.cut_last('"').1
-      expect font_size?.to_float() is some(set) and set >= 7.5
+      if output != "--cues" { expect title_size(run.stdout) >= 7.5 }
     }
   })
 }
