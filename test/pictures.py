@@ -1,32 +1,23 @@
 #!/usr/bin/env python3
 # Reads the built program's films with a real XML parser, and makes one very large film.
 import hashlib
-import os
 import re
-import subprocess
 import xml.etree.ElementTree as xml
+
+from program import stone, unstamped
 
 SVG = "{http://www.w3.org/2000/svg}"
 
 
-def stone(*arguments, rules=""):
-    command = [os.environ["PROGRAM"], *arguments]
-    return subprocess.run(command, input=rules.encode(), stdout=subprocess.PIPE, check=True).stdout
-
-
-# A picture without the stamp that begins each of its ids, and each mention of one.
-def film(*arguments, rules=""):
-    picture = stone(*arguments, rules=rules)
-    stamp = re.search(rb' id="(s[0-9a-f]{16}_)', picture)[1]
-    assert set(re.findall(rb'(?: id="|href="#|url\(#)(.{18})', picture)) == {stamp}, "an id lacks the stamp"
-    return picture.replace(stamp, b"")
+def digest_of(text):
+    return hashlib.sha256(text.encode()).hexdigest()[:16]
 
 
 def parsed(picture):
     root = xml.fromstring(picture)
     ids = [element.get("id") for element in root.iter() if element.get("id")]
     assert len(ids) == len(set(ids)), "two elements have the same id"
-    wanted = set(re.findall(r'(?:href="|url\()#([\w-]+)', picture.decode()))
+    wanted = set(re.findall(r'(?:href="|url\()#([\w-]+)', picture))
     assert wanted <= set(ids), f"nothing defines {wanted - set(ids)}"
     return root
 
@@ -45,10 +36,10 @@ def check(picture):
 
 # Checks the playing film, its last still and its cue sheet, and returns how many hops sink.
 def check_playing(*arguments, rules=""):
-    cues = stone(*arguments, "--cues", rules=rules).decode()
+    cues = stone(*arguments, "--cues", rules=rules)
     sinking = sum(map(int, re.findall(r"(\d+) sinking", cues)))
     for output in [["--play"], ["--still", "end"]]:
-        root = parsed(film(*arguments, *output, rules=rules))
+        root = parsed(unstamped(*arguments, *output, rules=rules))
         assert root.get("viewBox") == "0 0 1400 1050" and not {"width", "height"} & set(root.attrib)
         for element in root.iter():
             assert element.tag != SVG + "script" and not any(key.startswith("on") for key in element.attrib)
@@ -57,10 +48,10 @@ def check_playing(*arguments, rules=""):
 
 
 for starter in ["willow", "elm", "fern"]:
-    assert check(film("--tree", starter)) == check_playing("--tree", starter) > 1000
+    assert check(unstamped("--tree", starter)) == check_playing("--tree", starter) > 1000
 
 for seed in range(-5, 25):
-    assert check(film("--seed", str(seed))) > 500
+    assert check(unstamped("--seed", str(seed))) > 500
 
 # Hops must stay where they are from one version to the next. These are digests of their drawings.
 for arguments, digest in [
@@ -69,8 +60,8 @@ for arguments, digest in [
     ("--tree fern", "cd7d3b58fa5311b0"),
     ("--seed 10", "92fb532d4078243f"),
 ]:
-    hops = re.findall(rb'<g id="growth-.*?</g>|<path id="crossing"[^>]*>', film(*arguments.split()), re.S)
-    assert hashlib.sha256(b"".join(hops)).hexdigest()[:16] == digest, f"{arguments}: a hop has changed"
+    hops = re.findall(r'<g id="growth-.*?</g>|<path id="crossing"[^>]*>', unstamped(*arguments.split()), re.S)
+    assert digest_of("".join(hops)) == digest, f"{arguments}: a hop has changed"
 
 # The strip shares its drawing code with the playing film, and mustn't change for that one's sake.
 for arguments, digest in [
@@ -79,11 +70,11 @@ for arguments, digest in [
     ("--tree fern", "7bfb65a4d00ea075"),
     ("--seed 10", "75ec1db66d75dfab"),
 ]:
-    assert hashlib.sha256(film(*arguments.split())).hexdigest()[:16] == digest, f"{arguments}: the strip has changed"
+    assert digest_of(unstamped(*arguments.split())) == digest, f"{arguments}: the strip has changed"
 
 assert stone("--seed", "9") == stone("--seed", "9")
-assert check(film("-", rules='title <b>"Ash" & \x01 Öl\na -> sinks')) == 0
-assert check(film("-", "--hops", "200000", rules="a -> a 99% left 20, a 99% right 20")) > 90000
+assert check(unstamped("-", rules='title <b>"Ash" & \x01 Öl\na -> sinks')) == 0
+assert check(unstamped("-", "--hops", "200000", rules="a -> a 99% left 20, a 99% right 20")) > 90000
 assert check_playing("-", rules='title <script>"Ash" & \x01 Öl\n"/><script> -> sinks') == 0
 assert check_playing("-", "--hops", "200000", rules="a -> a 99% left 20, a 99% right 20") > 90000
 

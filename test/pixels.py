@@ -3,13 +3,12 @@
 # the waves hide the tree, or the tree hides the bright line. Each film is compared with a copy that
 # has no ghosts.
 import math
-import os
 import re
 import statistics
-import subprocess
 import xml.etree.ElementTree as xml
 
 import darkroom
+from program import unstamped
 
 # The strip's frames, in reading order. A scene shows the river.
 FRAMES = ["card", "scene", "scene", "scene", "card", "scene", "scene", "scene", "card", "scene"]
@@ -129,12 +128,6 @@ def judge(films):
     return {name: list(films[name].faults(*(next(painted) for _ in orders[name]))) for name in films}
 
 
-# A picture without the stamp that begins each of its ids.
-def stone(arguments, rules=""):
-    picture = subprocess.check_output([os.environ["PROGRAM"], *arguments.split()], input=rules, encoding="utf-8")
-    return re.sub(r"s[0-9a-f]{16}_", "", picture)
-
-
 def altered(picture, pattern, replacement):
     changed, count = re.subn(pattern, replacement, picture)
     assert count == 1, f"the film has {count} of {pattern}"
@@ -142,21 +135,21 @@ def altered(picture, pattern, replacement):
 
 
 starters = [f"--tree {tree} --seed {seed}" for tree in ["willow", "elm", "fern"] for seed in [1, 2, 3]]
-good = {arguments: Film(stone(arguments)) for arguments in starters}
+good = {arguments: Film(unstamped(*arguments.split())) for arguments in starters}
 dense = "a -> a 60% left 8, a 60% right 8, a 61%"
-good["a dense crown"] = Film(stone("-", dense))
+good["a dense crown"] = Film(unstamped("-", rules=dense))
 
 # These end in a few short hops, one long one, hundreds of tiny ones and a zigzag.
 zigzag = "a -> b 70% left 60\nb -> b 88% right 120 mirror"
 for rules in [dense, "a -> sinks", "wobble 0\nspin left 0\na -> a 98%", zigzag]:
-    good[f"a whiteout of {rules!r}"] = Whiteout(stone("-", rules))
+    good[f"a whiteout of {rules!r}"] = Whiteout(unstamped("-", rules=rules))
 
 # These show that the checks can fail. Each has the fault that must be found in it.
-elm = stone("--tree elm --hops 300")
+elm = unstamped("--tree", "elm", "--hops", "300")
 spoiled = {
     "heavy waves": (altered(elm, r'fill="(#1e2226)" [^/]*', r'stroke="\1" stroke-width="4"'), "hidden"),
     "heavy grain": (altered(elm, r'(<feColorMatrix values="[^"]*) [^ "]+"', r'\1 .7"'), "faint"),
-    "no edge": (altered(stone("-", dense), r'<use href="#crossing" stroke="[^>]*>', ""), "edge in hop 8"),
+    "no edge": (altered(unstamped("-", rules=dense), r'<use href="#crossing" stroke="[^>]*>', ""), "edge in hop 8"),
 }
 
 found = judge(good | {name: Film(picture) for name, (picture, _) in spoiled.items()})

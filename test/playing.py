@@ -1,11 +1,10 @@
 #!/usr/bin/env python3
 # Has a real browser paint the playing film as an image, at moments from its cue sheet, and compares
 # each with the still for that moment.
-import os
 import re
-import subprocess
 
 import darkroom
+from program import stone
 
 SPOTS = [(x, y) for x in range(100, 1300, 5) for y in range(50, 1050, 7)]
 
@@ -14,10 +13,6 @@ ROUNDING = 25
 
 # An image can't be paused, so it's made this many times as slow.
 SLOWNESS = 100_000
-
-
-def stone(tree, *arguments):
-    return subprocess.check_output([os.environ["PROGRAM"], "--tree", tree, *arguments], encoding="utf-8")
 
 
 # Gives the picture a size, and leaves out its dust.
@@ -36,13 +31,17 @@ def wound(film, tenths):
     return prepared(re.sub(r' (begin|dur|repeatDur)="([\d.]+)s"', retimed, film))
 
 
+def playing_at(tree, tenths):
+    return wound(stone("--tree", tree, "--play"), tenths)
+
+
 def still(tree, tenths):
-    return prepared(stone(tree, "--still", f"{tenths / 10:.1f}"))
+    return prepared(stone("--tree", tree, "--still", f"{tenths / 10:.1f}"))
 
 
 # Each moment is a starter, a shot and how many tenths of a second into it.
 def moment(tree, shot, tenths):
-    start = re.search(rf"^(\S+) {shot}\b", stone(tree, "--cues"), re.M)[1]
+    start = re.search(rf"^(\S+) {shot}\b", stone("--tree", tree, "--cues"), re.M)[1]
     return tree, round(10 * float(start)) + tenths
 
 
@@ -61,11 +60,11 @@ moments = [
     moment("fern", "beat 8", 1),
     moment("fern", "end", 600),
 ]
-pairs = {f"{tree} at {time / 10}": (wound(stone(tree, "--play"), time), still(tree, time)) for tree, time in moments}
+pairs = {f"{tree} at {time / 10}": (playing_at(tree, time), still(tree, time)) for tree, time in moments}
 
 # These show that the comparison can fail: each still is a tenth of a second late.
 late = {
-    f"{tree} at {time / 10}, late": (wound(stone(tree, "--play"), time), still(tree, time + 1))
+    f"{tree} at {time / 10}, late": (playing_at(tree, time), still(tree, time + 1))
     for tree, time in [moments[4], moments[6]]
 }
 
