@@ -5,11 +5,11 @@ import ./camera { Spot }
 pub data Curve { start: Spot, after_start: Spot, before_end: Spot, end: Spot }
 
 pub Curve is Shown {
-  fn text(self) -> Text { "M{@start}{@onward()}" }
+  fn text(self) -> Text { "M{@start}C{@after_start} {@before_end} {@end}" }
 }
 
 // The path data for a pen that's already at the start.
-pub fn Curve.onward(self) -> Text { "C{@after_start} {@before_end} {@end}" }
+pub fn Curve.onward(self) -> Text { @text().trim_prefix("M{@start}") }
 
 // A curve is measured as this many straight pieces.
 const pieces = 64

@@ -25,21 +25,32 @@ pub data Thread { curve: Curve, width: F64? = none }
 pub data Ring { mark: Mark, at: Spot, size: F64, brightness: F64? = none }
 pub data Ghost { threads: List<Thread>, ring: Ring }
 
-pub fn Thread.drawing(self) -> Html { "<path d=\"{@curve}\" stroke-width=\"{@width}\"/>" }
+// A `path_length` sets the units that an animation measures the thread in.
+pub fn Thread.drawing(self, path_length: Int? = none) -> Html {
+  "<path d=\"{@curve}\" stroke-width=\"{@width}\" pathLength=\"{path_length}\"/>"
+}
 
-// The transform that puts the ring's mark in its place.
-pub fn Ring.placing(self) -> Text { "translate({@at}) scale({@size.round_to(2)})" }
+// The address of each Mark's drawing.
+pub data Addresses { blossom: Url = "#blossom", touch: Url = "#touch" }
 
-fn Ring.drawing(self) -> Html {
-  "<use href=\"#{@mark}\" transform=\"{@placing()}\" stroke-opacity=\"{@brightness}\"/>"
+pub fn Ring.drawing(self, addresses: Addresses) -> Html {
+  address = match @mark {
+    :blossom => addresses.blossom
+    :touch => addresses.touch
+  }
+
+  """
+    <use href="{address}" transform="translate({@at.text()}) scale({@size.round_to(2)})" stroke-opacity="{@brightness}"/>
+    """
 }
 
 // Returns a drawing for each of the river's hops. That of the hop that lands is empty.
 pub fn draw(river: River, camera: Camera) -> List<Html> {
   var drawings = List<Html>.filled(river.hops.size, "")
+  addresses = Addresses {}
   for_each(river, camera, (at, ghost) => {
     for thread in ghost.threads { drawings[at].add(thread.drawing()) }
-    drawings[at].add(ghost.ring.drawing())
+    drawings[at].add(ghost.ring.drawing(addresses))
   })
 
   drawings

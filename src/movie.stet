@@ -4,7 +4,7 @@ import random
 import ./camera { Camera }
 import ./cards
 import ./crossing { Parts }
-import ./ghosts { Mark, Ring, Thread }
+import ./ghosts { Addresses, Mark, Ring, Thread }
 import ./projector { Leg, Projector }
 import ./river { River }
 import ./scenery
@@ -62,13 +62,9 @@ fn growth(river: River, camera: Camera, schedule: Schedule, projector: Projector
       marks.add("<g id=\"{mark}-{number}\">{moving}</g>\n")
     }
 
+    own_marks = Addresses { blossom: "#blossom-{number}", touch: "#touch-{number}" }
     var rings: Html = ""
-    for ring in flock.rings {
-      rings.add("""
-        <use href="#{ring.mark}-{number}" transform="{ring.placing()}" stroke-opacity="{ring.brightness}"/>
-        """)
-    }
-
+    for ring in flock.rings { rings.add(ring.drawing(own_marks)) }
     drawings.add(projector.traced(flight, flock.threads))
     drawings.add(projector.from(flight.end, rings))
   }

@@ -58,9 +58,7 @@ pub fn Projector.traced(self, span: Span, threads: [Thread]) -> Html {
   match self {
     :playing => {
       lines.add(tracing(0, 1, span))
-      for thread in threads {
-        lines.add("<path d=\"{thread.curve}\" stroke-width=\"{thread.width}\" pathLength=\"1\"/>")
-      }
+      for thread in threads { lines.add(thread.drawing(path_length: 1)) }
     }
     :stopped_at(time) => for thread in threads {
       lines.add(Thread { ..thread, curve: thread.curve.first_part(progress(span, time)) }.drawing())
