@@ -31,52 +31,71 @@ pub fn print(title: Str, shared: Html, small: [Frame], large: Frame, edit rng: r
   }
 
   lengths.add(length([large], page_width - 2 * margin, edit top, edit rng))
-  stamped("""
-    <svg xmlns="http://www.w3.org/2000/svg" width="{page_width}" height="{top}" viewBox="0 0 {page_width} {top}" font-family="Baskerville, Georgia, 'Liberation Serif', serif" text-anchor="middle">
-    <title>{title}</title>
-    <defs>
-    {optics(edit rng)}
-    <g id="perforations" fill="#8f9394">{perforations()}</g>
-    {shared}
-    </defs>
-    <rect width="{page_width}" height="{top}" fill="#8f9394"/>
-    {lengths}
-    </svg>
+  page = Page {
+    sizing: "width=\"{page_width}\" height=\"{top}\" viewBox=\"0 0 {page_width} {top}\"",
+    definitions: "<g id=\"perforations\" fill=\"#8f9394\">{perforations()}</g>",
+    body: "<rect width=\"{page_width}\" height=\"{top}\" fill=\"#8f9394\"/>\n{lengths}",
+  }
 
-    """)
+  page.svg(title, shared, edit rng)
 }
 
 // The whole SVG of a single frame, with no film around it. It has no size, and so it fits any
 // window.
 pub fn screen(title: Str, shared: Html, frame: Frame, edit rng: random.Rng) -> Text {
-  // The grain is a small tile, since filtering the whole frame again for each picture is slow.
-  stamped("""
-    <svg xmlns="http://www.w3.org/2000/svg" viewBox="0 0 {frame_width} {frame_height}" style="background:#08090a" font-family="Baskerville, Georgia, 'Liberation Serif', serif" text-anchor="middle">
+  page = Page {
+    sizing: "viewBox=\"0 0 {frame_width} {frame_height}\" style=\"background:#08090a\"",
+    // The grain is a small tile, since filtering the whole frame again for each picture is slow.
+    definitions: """
+      <pattern id="grain-tile" patternUnits="userSpaceOnUse" width="280" height="210"><rect width="280" height="210" filter="url(#grain)"/></pattern>
+      """,
+    body: """
+      <g class="frame" clip-path="url(#gate)">
+      {frame.picture}
+      <rect width="{frame_width}" height="{frame_height}" fill="url(#grain-tile)"/>
+      <rect width="{frame_width}" height="{frame_height}" fill="url(#corners)"/>
+      {frame.highlight}
+      </g>
+      """,
+  }
+
+  page.svg(title, shared, edit rng)
+}
+
+// All that differs between the SVG of a strip and that of a single frame. `sizing` has attributes
+// for the <svg> tag. Html can't insert those, so they aren't escaped, and must never hold anything
+// from the rules.
+data Page { sizing: Text, definitions: Html, body: Html }
+
+fn Page.svg(self, title: Str, shared: Html, edit rng: random.Rng) -> Text {
+  start_tag = """
+    <svg xmlns="http://www.w3.org/2000/svg" {@sizing} font-family="Baskerville, Georgia, 'Liberation Serif', serif" text-anchor="middle">
+
+    """
+  rest: Html = """
     <title>{title}</title>
     <defs>
     {optics(edit rng)}
-    <pattern id="grain-tile" patternUnits="userSpaceOnUse" width="280" height="210"><rect width="280" height="210" filter="url(#grain)"/></pattern>
+    {@definitions}
     {shared}
     </defs>
-    <g class="frame" clip-path="url(#gate)">
-    {frame.picture}
-    <rect width="{frame_width}" height="{frame_height}" fill="url(#grain-tile)"/>
-    <rect width="{frame_width}" height="{frame_height}" fill="url(#corners)"/>
-    {frame.highlight}
-    </g>
+    {@body}
     </svg>
 
-    """)
+    """
+  var text = rest.xml()
+  drop(rest)  // A large film can't spare the memory for one more copy.
+  text.insert(0, start_tag)
+  stamped(text)
 }
 
 // The SVG's text, with a stamp at the start of each id.
 //
 // All the pictures in a web page share their ids. The stamp is a hash of the whole picture, and so
 // two of them have the same one if they're the same picture, however each was asked for.
-fn stamped(take picture: Html) -> Text {
-  var text = picture.xml()
-  drop(picture)  // A large film can't spare the memory for one more copy.
-  stamp = "s{xxh.xxh64(text).hex(16)}_"
+fn stamped(take picture: Text) -> Text {
+  stamp = "s{xxh.xxh64(picture).hex(16)}_"
+  var text = picture
 
   // Each of these has a quotation mark, which Html would have escaped in a title.
   for opening in [" id=\"", " href=\"#", "=\"url(#"] {
