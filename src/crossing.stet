@@ -28,8 +28,20 @@ pub fn parts(river: River, camera: Camera) -> Parts {
   }
 }
 
-pub fn line(curves: [Curve]) -> Html {
-  "<path id=\"crossing\" d=\"{curves.map(curve => curve.text()).join("")}\"/>"
+// The path that every layer of the bright line refers to. It has no paint of its own.
+//
+// `tracings` are animations that lengthen a dash along it. A dash would start again wherever the
+// pen was lifted, so with those, the path is all one stroke.
+pub fn line(curves: [Curve], tracings: Html? = none) -> Html {
+  var path = ""
+  for at, curve in curves {
+    path.add(if at == 0 or tracings is none { curve.text() } else { curve.onward() })
+  }
+
+  match tracings {
+    none => "<path id=\"crossing\" d=\"{path}\"/>"
+    some(animations) => "<path id=\"crossing\" d=\"{path}\" stroke-linejoin=\"round\" pathLength=\"1\">{animations}</path>"
+  }
 }
 
 pub fn Parts.drawing(self) -> Html {

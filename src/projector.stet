@@ -78,16 +78,14 @@ pub fn Projector.route(self, legs: [Leg]) -> Html {
     return crossing.line(begun.map(leg => leg.curve.first_part(progress(leg.span, time))))
   }
 
-  // A dash would start again wherever the pen was lifted, so this is all one stroke.
   whole = legs.sum(leg => leg.curve.length())
-  var stroke = "M{legs[0].curve.start}", tracings: Html = "", drawn = 0.0
+  var tracings: Html = "", drawn = 0.0
   for leg in legs {
-    stroke.add(leg.curve.onward())
     tracings.add(tracing(drawn / whole, (drawn + leg.curve.length()) / whole, leg.span))
     drawn += leg.curve.length()
   }
 
-  "<path id=\"crossing\" d=\"{stroke}\" stroke-linejoin=\"round\" pathLength=\"1\">{tracings}</path>"
+  crossing.line(legs.map(leg => leg.curve), tracings)
 }
 
 pub table Motion | transform: Literal {
