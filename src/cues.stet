@@ -32,12 +32,12 @@ data Tally { flying: Int = 0, sinking: Int = 0 }
 // Item n counts the hops of beat n.
 fn tallies(river: River) -> List<Tally> {
   var beats = List<Tally>()
-  for at, followers in river.follower_counts() {
+  for at, sinks in river.sinkings() {
     if at == river.winner { continue }
     number = river.hops[at].number
     beats.grow_to(number + 1, Tally {})
     beats[number].flying += 1
-    if followers == 0 { beats[number].sinking += 1 }
+    if sinks { beats[number].sinking += 1 }
   }
 
   beats

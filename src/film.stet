@@ -29,7 +29,7 @@ pub fn svg(river: River, subtitle: Text?, seed: Int) -> Text uses nothing {
     })
   }
 
-  small.push(Frame { picture: cards.before_crossing(river.ways()[0] - 1) })
+  small.push(Frame { picture: cards.before_crossing(river.ways_that_sank()) })
 
   large = Frame {
     picture: scene(camera, cuts.size - 1, :waving, faded),

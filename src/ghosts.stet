@@ -7,6 +7,7 @@ import ./river { River }
 
 const trunk_width = 44.0
 const thread_gap = 1.5
+const patch_width = 14.0
 
 // The drawing of each Mark. Rings are flattened, since the water is seen at a slant.
 pub const marks: Html = """
@@ -59,69 +60,86 @@ pub fn draw(river: River, camera: Camera) -> List<Html> {
 // Calls `visit` with each hop's index and its ghost. The hop that lands is no ghost, and is left
 // out.
 pub fn for_each(river: River, camera: Camera, visit: fn(Size, Ghost)) {
-  ways = river.ways()
-
-  // As in a real tree, a limb's cross-section is the sum of those of its branches.
-  thickest = min(camera.flight(river, 0).length() / 5, min(trunk_width, 2 * F64(ways[0]).sqrt()))
-  widths = ways.map(count => thickest * (F64(count) / F64(ways[0])).sqrt())
-  var widest_child = List<F64?>.filled(river.hops.size, none)
-  for at, hop in river.hops {
-    if hop.parent is some(parent) {
-      widest_child[parent] = max(widest_child[parent] else 0, widths[at])
-    }
-  }
-
-  var crowds = Map<(Int, Int), Int>()
-  for at, hop in river.hops {
-    if widest_child[at] is none { crowds.increment(patch(camera.spot(hop.end))) }
-  }
-
+  limbs = limbs_of(river, camera)
+  sinks = river.sinkings()
+  crowds = Crowds(river, camera, sinks)
   for at, hop in river.hops {
     if at == river.winner { continue }
 
     flight = camera.flight(river, at)
     var rng = random.new(hop.stone.luck)
-    bundle = threads(flight, widths[at], widest_child[at] else 0, edit rng)
-    ring = if widest_child[at] is none {
-      blossom(flight.end, neighbors(crowds, flight.end), edit rng)
+    bundle = threads(flight, limbs[at], edit rng)
+    ring = if sinks[at] {
+      blossom(flight.end, crowds.near(flight.end), edit rng)
     } else {
-      Ring { mark: :touch, at: flight.end, size: 0.3 + widths[at] / 9 }
+      Ring { mark: :touch, at: flight.end, size: 0.3 + limbs[at].start_width / 9 }
     }
 
     visit(at, Ghost { threads: bundle, ring })
   }
 }
 
+// A hop tapers to the width of its widest follower, or to a point if it has none.
+data Limb { start_width: F64, end_width: F64 = 0 }
+
+// Sizes each hop. As in a real tree, a limb's cross-section is the sum of those of its branches.
+fn limbs_of(river: River, camera: Camera) -> List<Limb> {
+  ways = river.ways()
+  all_ways = F64(ways[0])  // Every journey begins with the throw.
+  thickest = min(camera.flight(river, 0).length() / 5, min(trunk_width, 2 * all_ways.sqrt()))
+  var limbs = ways.map(count => Limb { start_width: thickest * (F64(count) / all_ways).sqrt() })
+  for at, hop in river.hops {
+    if hop.parent is some(parent) {
+      limbs[parent].end_width = max(limbs[parent].end_width, limbs[at].start_width)
+    }
+  }
+
+  limbs
+}
+
 // A hop that many journeys share is a bundle of threads, which reads as bark.
-fn threads(flight: Flight, start_width: F64, end_width: F64, edit rng: random.Rng) -> List<Thread> {
-  count = (start_width / thread_gap).to_int_clamped(1, 100)
+fn threads(flight: Flight, limb: Limb, edit rng: random.Rng) -> List<Thread> {
+  count = (limb.start_width / thread_gap).to_int_clamped(1, 100)
   if count == 1 { return [Thread { curve: flight.curve() }] }
 
   var bundle = List<Thread>()
   for thread in 0..count {
     across = (F64(thread) + 0.5) / F64(count) - 0.5
     stray = (rng.float() - 0.5) * 3 / F64(count + 4)
-    curve = flight.curve((across + stray) * start_width, (across - stray) * end_width)
+    curve = flight.curve((across + stray) * limb.start_width, (across - stray) * limb.end_width)
     bundle.push(Thread { curve, width: tenths(0.8 + 1.4 * rng.float()) })
   }
 
   bundle
 }
 
-// The square of water that a spot is in, for counting how crowded the blossoms are.
-fn patch(spot: Spot) -> (Int, Int) {
-  ((spot.x / 14).to_int_clamped(), (spot.y / 14).to_int_clamped())
+// How many journeys end in each patch of water.
+type Crowds { by_patch: Map<(Int, Int), Int> }
+
+// The landing has no blossom, but it crowds those beside it as one would.
+fn Crowds.new(river: River, camera: Camera, sinks: [Bool]) -> Crowds {
+  var by_patch = Map<(Int, Int), Int>()
+  for at, hop in river.hops {
+    if sinks[at] or at == river.winner { by_patch.increment(patch(camera.spot(hop.end))) }
+  }
+
+  Crowds { by_patch }
 }
 
-// The number of blossoms near one, including itself.
-fn neighbors(crowds: Map<(Int, Int), Int>, spot: Spot) -> Int {
+// The number of journeys that end in a spot's patch, or in one next to it.
+fn Crowds.near(self, spot: Spot) -> Int {
   (column, row) = patch(spot)
   var count = 0
   for x in column - 1..=column + 1 {
-    for y in row - 1..=row + 1 { count += crowds.get((x, y)) else 0 }
+    for y in row - 1..=row + 1 { count += @by_patch.get((x, y)) else 0 }
   }
 
   count
+}
+
+// The column and row of the square that a spot is in.
+fn patch(spot: Spot) -> (Int, Int) {
+  ((spot.x / patch_width).to_int_clamped(), (spot.y / patch_width).to_int_clamped())
 }
 
 // A blossom opens wide if it has room. In a crowd it's small and faint, or they'd make a white

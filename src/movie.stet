@@ -107,7 +107,7 @@ fn title_cards(
     card = match shot.subject {
       :title => cards.opening(subtitle, seed)
       :every_way => cards.branching()
-      :one_way => cards.before_crossing(river.ways()[0] - 1)
+      :one_way => cards.before_crossing(river.ways_that_sank())
       :one_stone | :beat(_) | :stillness | :bright(_) => continue
     }
 

@@ -167,3 +167,17 @@ pub fn River.follower_counts(self) -> List<Int> {
 
   counts
 }
+
+// For each hop, whether the stone sinks at its touch: nothing follows it, and it isn't the landing.
+pub fn River.sinkings(self) -> List<Bool> {
+  var sinks = List.filled(@hops.size, true)
+  for hop in @hops {
+    if hop.parent is some(parent) { sinks[parent] = false }
+  }
+
+  sinks[@winner] = false
+  sinks
+}
+
+// How many of the stone's possible journeys end in the water.
+pub fn River.ways_that_sank(self) -> Int { @sinkings().count(sinks => sinks) }

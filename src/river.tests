@@ -11,6 +11,7 @@ test "the branch that goes farthest is the one that crosses" {
   expect river.crossing() == [0, 2, 6]
   expect river.width == 1_750_001
   expect river.ways() == [4, 2, 2, 1, 1, 1, 1]
+  expect river.sinkings() == [false, false, false, true, true, true, false]
 }
 
 test "of branches that tie, only one lands" {
@@ -36,6 +37,7 @@ test "exactly one journey ends on the bank" (any: AnyGrammar, seed: Int, limit: 
   expect landings(river) == 1
   expect river.hops.all(hop => hop.end.y > 0 and hop.parent != river.winner)
   expect river.ways()[0] == indexes(river.hops).count(at => river.hops.all(hop => hop.parent != at))
+  expect river.ways_that_sank() == river.ways()[0] - 1
 }
 
 // The journey that ends with `hops[at]`. Each hop is known by its place along the bank and its
