@@ -1,7 +1,7 @@
 // Checks the film's rules against what a viewer sees in the finished SVG. These tests don't ask the
 // camera or the drawing code where anything is.
 import ./camera { Spot }
-import ./film
+import ./strip as film
 import ./grammar { Degrees, Grammar, Outcome, Rule }
 import ./river { River }
 import ./samples { AnyFilm, SmallLimit, steady }

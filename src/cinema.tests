@@ -3,7 +3,7 @@
 import ./camera { Spot }
 import ./cues
 import ./grammar { Grammar }
-import ./movie
+import ./playing_film
 import ./river { River }
 import ./samples { AnyFilm, fork }
 import ./scenes { Scene, Strip, StripFrame, along, ghostly_hops, middle, watch }
@@ -29,7 +29,7 @@ fn Showing.new(rules: Grammar, seed: Int, limit: HopLimit) -> Showing {
     seed,
     cues: sheet,
     strip: watch(river, seed),
-    playing: movie.svg(river, none, seed, :playing),
+    playing: playing_film.svg(river, none, seed, :playing),
   }
 }
 
@@ -37,7 +37,9 @@ fn Showing.start_of(self, name: Str) -> Int {
   @cues.first_where(cue => cue.name == name)?.start else panic("there's no cue for {name}")
 }
 
-fn Showing.still(self, time: Int) -> Text { movie.svg(@river, none, @seed, :stopped_at(time)) }
+fn Showing.still(self, time: Int) -> Text {
+  playing_film.svg(@river, none, @seed, :stopped_at(time))
+}
 
 fn Showing.flight_time(self, at: Size) -> Int { (@river.hops[at].energy + 49_999) / 50_000 }
 
@@ -319,7 +321,7 @@ test "a viewer that can't animate shows the last picture, which is where the fil
 }
 
 test "a still has no animation" (any: AnyFilm, time: u8) {
-  still = movie.svg(any.river(), none, 1, :stopped_at(time))
+  still = playing_film.svg(any.river(), none, 1, :stopped_at(time))
   expect not still.contains("<animate") and not still.contains("<set")
 }
 

@@ -1,7 +1,7 @@
 // Checks that films which are pasted into one web page each look as they do alone.
-import ./film
+import ./strip
 import ./grammar
-import ./movie
+import ./playing_film
 import ./river { River }
 import ./samples { AnyFilm, Rules, SmallLimit }
 import ./scenes { StripFrame }
@@ -10,7 +10,7 @@ import ./svg
 
 test "a fern that's pasted below an elm is still a fern" {
   [elm, fern] = [starters.rules(:elm), starters.rules(:fern)].map(rules => {
-    movie.svg(River(grammar.parse(rules), 1, 30), none, 1, :stopped_at(Int.max_value()))
+    playing_film.svg(River(grammar.parse(rules), 1, 30), none, 1, :stopped_at(Int.max_value()))
   }) else panic("there are two films")
 
   expect svg.view(fern, above: [elm]) == svg.view(fern)
@@ -18,7 +18,7 @@ test "a fern that's pasted below an elm is still a fern" {
 
 test "a title that looks like an id is shown as it was written" {
   title = each("url(#gate)", "a id=\"gate\"", "a href=\"#gate\"", "fill=\"url(#gate)\"")
-  page = svg.view(film.svg(River(grammar.parse("a -> sinks"), 1, 1), title, 1))
+  page = svg.view(strip.svg(River(grammar.parse("a -> sinks"), 1, 1), title, 1))
   card = page.windows[Int(StripFrame.title)]
   expect card.marks.any(mark => mark.words.replace("&quot;", "\"") == "or, {title}")
 }
@@ -31,9 +31,9 @@ data Run { any: AnyFilm, title: Text?, output: Output }
 fn Run.picture(self) -> Text {
   river = @any.river()
   match @output {
-    :strip => film.svg(river, @title, @any.seed)
-    :playing => movie.svg(river, @title, @any.seed, :playing)
-    :still(time) => movie.svg(river, @title, @any.seed, :stopped_at(time))
+    :strip => strip.svg(river, @title, @any.seed)
+    :playing => playing_film.svg(river, @title, @any.seed, :playing)
+    :still(time) => playing_film.svg(river, @title, @any.seed, :stopped_at(time))
   }
 }
 

@@ -4,9 +4,9 @@ import io
 import system
 import ./calm { Calm }
 import ./cues
-import ./film
+import ./strip
 import ./grammar
-import ./movie
+import ./playing_film
 import ./river { River }
 import ./schedule { Time }
 import ./seeded
@@ -99,12 +99,15 @@ fn filmed(written: grammar.Grammar, options: Options) -> Text {
   title = rules.title?.text
   river = River(rules, options.seed, options.hops)
   if options.cues { return cues.sheet(river, rules) }
-  if options.play { return movie.svg(river, title, options.seed, :playing) }
-  if options.still is some(time) {
-    return movie.svg(river, title, options.seed, :stopped_at(time.tenths))
+  if options.play {
+    return playing_film.svg(river, title, options.seed, :playing)
   }
 
-  film.svg(river, title, options.seed)
+  if options.still is some(time) {
+    return playing_film.svg(river, title, options.seed, :stopped_at(time.tenths))
+  }
+
+  strip.svg(river, title, options.seed)
 }
 
 fn run(options: Options) {

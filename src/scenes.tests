@@ -1,7 +1,7 @@
 // Finds the parts of a finished picture, such as its scenes and its ghosts, for the tests that
 // check them. It doesn't ask the camera or the drawing code where anything is.
 import ./camera { Spot }
-import ./film
+import ./strip
 import ./river { River }
 import ./svg { Mark, Window }
 
@@ -30,7 +30,7 @@ pub const scene_frames = StripFrame.all.filter(frame => not frame.is_card)
 pub data Strip { scenes: List<Scene> }
 
 pub fn watch(river: River, seed: Int) -> Strip {
-  page = svg.view(film.svg(river, none, seed))
+  page = svg.view(strip.svg(river, none, seed))
   Strip { scenes: scene_frames.map(frame => Scene(page.windows[Int(frame)], page.marks)) }
 }
 

@@ -1,17 +1,17 @@
 // Each output is made from all that the command line gives, and has the same refusals.
 import server/scenarios { CommandResult, read_file, run_command }
 import ../cues
-import ../film
+import ../strip
 import ../grammar
 import ../main { all_outputs, earlier_film, filmed_outputs, with_tool }
-import ../movie
+import ../playing_film
 import ../river { River }
 import ../samples { fork }
 
 test "the title, the seed and the limit all reach the film" with scenarios {
   with_tool(() => {
     expect run_command("- --seed 5 --hops 20", input: "title Oak\n{fork}")
-      == CommandResult { stdout: film.svg(River(grammar.parse(fork), 5, 20), "Oak", 5) }
+      == CommandResult { stdout: strip.svg(River(grammar.parse(fork), 5, 20), "Oak", 5) }
   })
 }
 
@@ -28,7 +28,7 @@ test "the title, the seed, the limit and the time all reach the still" with scen
   (time, stopped_at) = each(("1", 10), ("12.3", 123), ("end", 9999))
   with_tool(() => {
     expect run_command("- --still {time} --seed 5 --hops 20", input: "title Oak\n{fork}")
-      == CommandResult { stdout: movie.svg(river, "Oak", 5, :stopped_at(stopped_at)) }
+      == CommandResult { stdout: playing_film.svg(river, "Oak", 5, :stopped_at(stopped_at)) }
   })
 }
 
@@ -37,7 +37,7 @@ test "the title, the seed and the limit all reach the playing film" with scenari
   with_tool(() => {
     expect run_command("- --play --seed 5 --hops 20 -o old.svg", input: "title Oak\n{fork}")
       == CommandResult {}
-    expect read_file("old.svg") == movie.svg(river, "Oak", 5, :playing)
+    expect read_file("old.svg") == playing_film.svg(river, "Oak", 5, :playing)
   })
 }
 
