@@ -19,10 +19,10 @@ const slant = 1.25
 pub data Spot { x: F64, y: F64 }
 
 pub Spot is Shown {
-  fn text(self) -> Text { "{tenths(@x)},{tenths(@y)}" }
+  fn text(self) -> Text { "{rounded(@x)},{rounded(@y)}" }
 }
 
-pub fn tenths(number: F64) -> F64 { number.round_to(1) }
+pub fn rounded(number: F64) -> F64 { number.round_to(1) }
 
 pub fn Spot.moved(self, right: F64, down: F64) -> Spot { Spot { x: @x + right, y: @y + down } }
 

@@ -2,7 +2,7 @@
 import markup
 import math { tau }
 import unicode
-import ./camera { Spot, frame_height, frame_width, tenths }
+import ./camera { Spot, frame_height, frame_width, rounded }
 
 const line_room = 960.0
 
@@ -51,7 +51,7 @@ fn line(text: Str, baseline: Int, size: F64, slope: Slope) -> Html {
   fitting = min(size, line_room / breadth)
 
   // A tenth is a lot of a tiny size.
-  font_size = if fitting < 2 { fitting } else { tenths(fitting) }
+  font_size = if fitting < 2 { fitting } else { rounded(fitting) }
   style = if slope is :italic { "italic" } else { "normal" }
   """
     <text x="{frame_width / 2}" y="{baseline}" font-size="{font_size}" font-style="{style}">{text}</text>

@@ -1,6 +1,6 @@
 // Draws the one throw that crossed, bright among its ghosts.
 import markup
-import ./camera { Camera, Flight, Spot, frame_height, frame_width, tenths }
+import ./camera { Camera, Flight, Spot, frame_height, frame_width, rounded }
 import ./curve { Curve }
 import ./river { River }
 
@@ -76,9 +76,9 @@ fn splash(flight: Flight) -> Html {
   radius = min(5 + flight.length() / 5, 46)
   """
     <g transform="translate({flight.end.text()})">
-    <ellipse rx="{tenths(radius)}" ry="{tenths(radius * 0.34)}" stroke-opacity=".55"/>
-    <ellipse rx="{tenths(radius * 0.58)}" ry="{tenths(radius * 0.2)}" stroke-width="1.5"/>
-    <circle r="{tenths(1.5 + radius / 12)}" fill="#fff"/>
+    <ellipse rx="{rounded(radius)}" ry="{rounded(radius * 0.34)}" stroke-opacity=".55"/>
+    <ellipse rx="{rounded(radius * 0.58)}" ry="{rounded(radius * 0.2)}" stroke-width="1.5"/>
+    <circle r="{rounded(1.5 + radius / 12)}" fill="#fff"/>
     </g>
     """
 }

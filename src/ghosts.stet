@@ -1,7 +1,7 @@
 // Draws the throws that might have been, as threads of light and rings on the water.
 import markup
 import random
-import ./camera { Camera, Flight, Spot, tenths }
+import ./camera { Camera, Flight, Spot, rounded }
 import ./curve { Curve }
 import ./river { River }
 
@@ -107,7 +107,7 @@ fn threads(flight: Flight, limb: Limb, edit rng: random.Rng) -> List<Thread> {
     across = (F64(thread) + 0.5) / F64(count) - 0.5
     stray = (rng.float() - 0.5) * 3 / F64(count + 4)
     curve = flight.curve((across + stray) * limb.start_width, (across - stray) * limb.end_width)
-    bundle.push(Thread { curve, width: tenths(0.8 + 1.4 * rng.float()) })
+    bundle.push(Thread { curve, width: rounded(0.8 + 1.4 * rng.float()) })
   }
 
   bundle

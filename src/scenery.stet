@@ -1,7 +1,7 @@
 // Draws what's really there: the sky, the water, two bare banks and the figure.
 import markup
 import random
-import ./camera { Spot, far_shore, frame_height, frame_width, near_shore, tenths }
+import ./camera { Spot, far_shore, frame_height, frame_width, near_shore, rounded }
 
 // The paints that the other drawings here refer to.
 pub const paints: Html = """
@@ -40,7 +40,7 @@ pub fn water(edit rng: random.Rng) -> Html {
 
 fn moon_and_clouds(thrower: Spot, edit rng: random.Rng) -> Html {
   side = if thrower.x > frame_width / 2 { -1.0 } else { 1.0 }
-  x = tenths(frame_width / 2 + side * (230 + 130 * rng.float()))
+  x = rounded(frame_width / 2 + side * (230 + 130 * rng.float()))
   var sky: Html = """
     <circle cx="{x}" cy="84" r="130" fill="url(#haze)"/><circle cx="{x}" cy="84" r="24" fill="#f6f7f5"/>
     """
@@ -81,7 +81,7 @@ fn ripples(edit rng: random.Rng) -> Html {
       y: near_shore + 3 + nearness * (frame_height - near_shore),
     }
 
-    half = tenths((10 + 55 * nearness) * (0.5 + rng.float()))
+    half = rounded((10 + 55 * nearness) * (0.5 + rng.float()))
     brightness = ((0.17 - 0.13 * nearness) * (0.3 + rng.float())).round_to(2)
     glints.add(
       "<path d=\"M{at}q{half},-2.4 {2 * half},0q{-half},.6 {-2 * half},0\" opacity=\"{brightness}\"/>"
@@ -98,7 +98,7 @@ pub fn wavelets(edit rng: random.Rng) -> Html {
     nearness = rng.float()
     at = Spot { x: frame_width * rng.float(), y: near_shore + nearness * (far_shore - near_shore) }
     half = rng.between(18, 70)
-    shadows.add("M{at}q{half},{tenths(-2 - 3 * nearness)} {2 * half},0z")
+    shadows.add("M{at}q{half},{rounded(-2 - 3 * nearness)} {2 * half},0z")
   }
 
   "<path d=\"{shadows}\" fill=\"#1e2226\" fill-opacity=\".42\"/>"
@@ -111,7 +111,7 @@ pub fn near_bank(shallows: F64, edit rng: random.Rng) -> Html {
   """
     <g fill="#1c1f21">
     <path d="{ridge(near_shore - 14, 3, edit rng)}"/><path d="{ridge(near_shore + 5 * jut, 4 * jut, edit rng)}"/>
-    <rect y="{near_shore - 3}" width="{frame_width}" height="{tenths(3 + jut)}"/>
+    <rect y="{near_shore - 3}" width="{frame_width}" height="{rounded(3 + jut)}"/>
     </g>
     """
 }
@@ -134,15 +134,15 @@ pub fn far_bank(landing: Spot, edit rng: random.Rng) -> Html {
   for _ in 0..150 {
     x = frame_width * rng.float()
     at = Spot { x, y: far_shore_at(x, landing) + 8 + 85 * rng.float() }
-    size = tenths(1 + 4 * rng.float().powi(3))
+    size = rounded(1 + 4 * rng.float().powi(3))
     shade = if rng.chance(0.6) { "#24272a" } else { "#858a8d" }
     pebbles.add("""
-      <ellipse transform="translate({at.text()})" rx="{tenths(1.7 * size)}" ry="{size}" fill="{shade}"/>
+      <ellipse transform="translate({at.text()})" rx="{rounded(1.7 * size)}" ry="{size}" fill="{shade}"/>
       """)
   }
 
   """
-    <path d="{shore}V{frame_height}H{tenths(landing.x - frame_width)}Z" fill="url(#sand)"/>
+    <path d="{shore}V{frame_height}H{rounded(landing.x - frame_width)}Z" fill="url(#sand)"/>
     <path d="{shore}" fill="none" stroke="#c9cfd2" stroke-opacity=".45" stroke-width="1.4"/>
     <g opacity=".6">{pebbles}</g>
     """

@@ -2,7 +2,7 @@
 import markup
 import random
 import xxh
-import ./camera { Spot, frame_height, frame_width, tenths }
+import ./camera { Spot, frame_height, frame_width, rounded }
 
 const page_width = 1500
 const frames_per_length = 3
@@ -150,7 +150,7 @@ fn length(frames: [Frame], width: Int, edit top: Int, edit rng: random.Rng) -> H
       <rect width="{frame_width}" height="{frame_height}" fill="url(#corners)"/>
       {frame.highlight}
       </g>
-      <rect x="{left}" y="{top + edge}" width="{width}" height="{height}" rx="{tenths(30 * scale)}" fill="url(#middle)" filter="url(#grain)"/>
+      <rect x="{left}" y="{top + edge}" width="{width}" height="{height}" rx="{rounded(30 * scale)}" fill="url(#middle)" filter="url(#grain)"/>
       <text x="{left + width / 2}" y="{top + edge + height + 18}" font-size="14" font-style="italic" letter-spacing="1" fill="#a9aeb0">{frame.caption}</text>
 
       """)
