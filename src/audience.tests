@@ -1,11 +1,11 @@
 // Checks the film's rules against what a viewer sees in the finished SVG. These tests don't ask the
 // camera or the drawing code where anything is.
-import ./camera { Spot }
-import ./strip as film
 import ./grammar { Degrees, Grammar, Outcome, Rule }
 import ./river { River }
 import ./samples { AnyFilm, SmallLimit, steady }
 import ./scenes { Ghost, Scene, StripFrame, along, ghostly_hops, middle, watch }
+import ./spot { Spot }
+import ./strip
 import ./svg { Mark, Paint }
 import ./tree { Point }
 
@@ -29,7 +29,7 @@ fn are_in_same_places(before: [Mark], after: [Mark]) -> Bool {
 }
 
 test "ten frames lie in reading order on the page, apart from each other, and the last is large" {
-  page = svg.view(film.svg(River(grammar.parse("a -> a 70%"), 1, 9), none, 1))
+  page = svg.view(strip.svg(River(grammar.parse("a -> a 70%"), 1, 9), none, 1))
   expect page.windows.size == 10
   for frame, window in page.windows {
     (start, end) = (window.top_left, window.bottom_right)

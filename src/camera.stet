@@ -1,6 +1,7 @@
 // Where things go in a frame. One camera films every frame, so nothing moves between them.
 import ./curve { Curve }
 import ./river { River }
+import ./spot { Spot }
 import ./tree { Point, shallows }
 
 pub const frame_width = 1400.0
@@ -14,19 +15,6 @@ const side_margin = 80.0
 
 // The water is seen at a slant, so a distance along the bank looks longer than one across it.
 const slant = 1.25
-
-// A place in a frame, measured from its top left corner. It's shown as SVG's path data needs it.
-pub data Spot { x: F64, y: F64 }
-
-pub Spot is Shown {
-  fn text(self) -> Text { "{rounded(@x)},{rounded(@y)}" }
-}
-
-pub fn rounded(number: F64) -> F64 { number.round_to(1) }
-
-pub fn Spot.moved(self, right: F64, down: F64) -> Spot { Spot { x: @x + right, y: @y + down } }
-
-pub fn Spot.distance(self, other: Spot) -> F64 { (other.x - @x).hypot(other.y - @y) }
 
 pub type Camera { pub readonly thrower: Spot, x_scale: F64, y_scale: F64 }
 

@@ -1,7 +1,5 @@
 import ./samples { AnyGrammar, SmallLimit }
 
-expect "{Spot { x: 1.26, y: -3 }}" == "1.3,-3"
-
 test "every touch is in the frame, between the banks" (
   any: AnyGrammar,
   seed: Int,

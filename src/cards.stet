@@ -2,7 +2,8 @@
 import markup
 import math { tau }
 import unicode
-import ./camera { Spot, frame_height, frame_width, rounded }
+import ./camera { frame_height, frame_width }
+import ./spot { Spot, rounded }
 
 const line_room = 960.0
 

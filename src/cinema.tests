@@ -1,12 +1,12 @@
 // Checks the playing film against the strip and the cue sheet, by what a viewer sees in its SVG.
 // These tests don't ask the schedule when anything happens. Times are in tenths of a second.
-import ./camera { Spot }
 import ./cues
 import ./grammar { Grammar }
 import ./playing_film
 import ./river { River }
 import ./samples { AnyFilm, fork }
 import ./scenes { Scene, Strip, StripFrame, along, ghostly_hops, middle, watch }
+import ./spot { Spot }
 import ./svg { Mark }
 import ./tree { HopLimit }
 

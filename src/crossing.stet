@@ -1,8 +1,9 @@
 // Draws the one throw that crossed, bright among its ghosts.
 import markup
-import ./camera { Camera, Flight, Spot, frame_height, frame_width, rounded }
+import ./camera { Camera, Flight, frame_height, frame_width }
 import ./curve { Curve }
 import ./river { River }
+import ./spot { Spot, rounded }
 
 // What's drawn of the throw. The playing film gives each of these its own time.
 pub data Parts {

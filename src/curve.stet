@@ -1,5 +1,5 @@
 // The curve that a hop is drawn along, and how it's measured and cut short.
-import ./camera { Spot }
+import ./spot { Spot }
 
 // A cubic Bézier curve. It's shown as SVG's path data needs it.
 pub data Curve { start: Spot, after_start: Spot, before_end: Spot, end: Spot }

@@ -1,11 +1,11 @@
 // Checks that films which are pasted into one web page each look as they do alone.
-import ./strip
 import ./grammar
 import ./playing_film
 import ./river { River }
 import ./samples { AnyFilm, Rules, SmallLimit }
 import ./scenes { StripFrame }
 import ./starters
+import ./strip
 import ./svg
 
 test "a fern that's pasted below an elm is still a fern" {

@@ -1,9 +1,10 @@
 // Draws the throws that might have been, as threads of light and rings on the water.
 import markup
 import random
-import ./camera { Camera, Flight, Spot, rounded }
+import ./camera { Camera, Flight }
 import ./curve { Curve }
 import ./river { River }
+import ./spot { Spot, rounded }
 
 const trunk_width = 44.0
 const thread_gap = 1.5

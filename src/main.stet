@@ -4,13 +4,13 @@ import io
 import system
 import ./calm { Calm }
 import ./cues
-import ./strip
 import ./grammar
 import ./playing_film
 import ./river { River }
 import ./schedule { Time }
 import ./seeded
 import ./starters { Starter }
+import ./strip
 import ./tree { HopLimit }
 
 // Films every way that one skipping stone might have gone, as an SVG picture.

@@ -4,11 +4,11 @@
 // Without its animations, a playing drawing is as it is at the end. So that's what a viewer shows
 // if it can't animate, and no animation has to outlast the film.
 import markup
-import ./camera { Spot }
 import ./crossing
 import ./curve { Curve }
 import ./ghosts { Thread }
 import ./schedule { Span, Time }
+import ./spot { Spot }
 
 pub type Projector = playing | stopped_at(Int)
 

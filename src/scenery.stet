@@ -1,7 +1,8 @@
 // Draws what's really there: the sky, the water, two bare banks and the figure.
 import markup
 import random
-import ./camera { Spot, far_shore, frame_height, frame_width, near_shore, rounded }
+import ./camera { far_shore, frame_height, frame_width, near_shore }
+import ./spot { Spot, rounded }
 
 // The paints that the other drawings here refer to.
 pub const paints: Html = """

@@ -1,8 +1,8 @@
 // Finds the parts of a finished picture, such as its scenes and its ghosts, for the tests that
 // check them. It doesn't ask the camera or the drawing code where anything is.
-import ./camera { Spot }
-import ./strip
 import ./river { River }
+import ./spot { Spot }
+import ./strip
 import ./svg { Mark, Window }
 
 // A frame that shows the river. Its marks are measured from its own corner, as if it were 1,400 by

@@ -2,7 +2,8 @@
 import markup
 import random
 import xxh
-import ./camera { Spot, frame_height, frame_width, rounded }
+import ./camera { frame_height, frame_width }
+import ./spot { Spot, rounded }
 
 const page_width = 1500
 const frames_per_length = 3

@@ -3,7 +3,7 @@
 //
 // It panics at anything that it doesn't know, since that might move or hide a shape.
 import scan
-import ./camera { Spot }
+import ./spot { Spot }
 
 // `alpha` is 0 for no paint. For a gradient, it's that of the clearest part.
 pub data Paint { color: Text, alpha: F64 }

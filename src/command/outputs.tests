@@ -1,12 +1,12 @@
 // Each output is made from all that the command line gives, and has the same refusals.
 import server/scenarios { CommandResult, read_file, run_command }
 import ../cues
-import ../strip
 import ../grammar
 import ../main { all_outputs, earlier_film, filmed_outputs, with_tool }
 import ../playing_film
 import ../river { River }
 import ../samples { fork }
+import ../strip
 
 test "the title, the seed and the limit all reach the film" with scenarios {
   with_tool(() => {
