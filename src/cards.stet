@@ -10,8 +10,9 @@ const line_room = 960.0
 // An emoji is wider than square.
 const emoji_room = 1.25
 
-pub fn opening(subtitle: Text?, seed: Int) -> Html {
-  byline = if subtitle is some(name) { "or, {name}" } else { "a picture in one throw" }
+// It has the program's name, and under that any title that the rules give.
+pub fn first(title: Text?, seed: Int) -> Html {
+  byline = if title is some(words) { "or, {words}" } else { "a picture in one throw" }
   card([
     line("Every Way", 400, 150, :upright),
     line("the Stone Went", 560, 132, :upright),

@@ -5,7 +5,7 @@ expect before_crossing(1).text().contains(">1 way, it sank.<")
 expect not before_crossing(0).text().contains("sank")
 
 test "a title is only text, whatever is in it" {
-  expect opening("<script>Oak & Ash", 7).text().contains(">or, &lt;script&gt;Oak &amp; Ash<")
+  expect first("<script>Oak & Ash", 7).text().contains(">or, &lt;script&gt;Oak &amp; Ash<")
 }
 
 test "a long line is set smaller, and a short one isn't" {
@@ -22,7 +22,7 @@ const measured: List<Int> = [
   50, 28, 28, 44, 28, 72, 50, 50, 50, 50, 39, 39, 28, 50, 44, 67, 44, 44, 39, 40, 27, 40, 54,
 ]
 
-fn size_of(title: Str) -> F64 { title_size(opening(title, 1).text()) }
+fn size_of(title: Str) -> F64 { title_size(first(title, 1).text()) }
 
 // The ornaments begin just over 500 from the middle of the card.
 fn expect_clear_of_ornaments(title: Str) {
@@ -50,7 +50,7 @@ test "no character is wider than a card allows for" {
 test "a title of any length is given a size, and one that fits" {
   title = "o".repeat(each(1, 2, 3, 5, 7) * each(10, 100, 1000, 10_000))
   expect_clear_of_ornaments(title)
-  expect not opening(title, 1).text().contains("font-size=\"0\"")
+  expect not first(title, 1).text().contains("font-size=\"0\"")
 }
 
 test "a title with keycaps is set as it is with waves in their place" {

@@ -10,8 +10,8 @@ const trunk_width = 44.0
 const thread_gap = 1.5
 const patch_width = 14.0
 
-// The drawing of each Mark. Rings are flattened, since the water is seen at a slant.
-pub const marks: Html = """
+// The shape of each kind of ring. Rings are flattened, since the water is seen at a slant.
+pub const ring_shapes: Html = """
   <g id="blossom">
   <ellipse rx="10" ry="5" stroke-width=".25"/>
   <ellipse rx="6.4" ry="3.2" stroke-width=".45"/>
@@ -20,11 +20,11 @@ pub const marks: Html = """
   <ellipse id="touch" rx="10" ry="3" stroke-width=".3" stroke-opacity=".35"/>
   """
 
-pub type Mark = blossom | touch
+pub type RingKind = blossom | touch
 
 // A thread with no width, or a ring with no brightness, has that of the scene's light.
 pub data Thread { curve: Curve, width: F64? = none }
-pub data Ring { mark: Mark, at: Spot, size: F64, brightness: F64? = none }
+pub data Ring { kind: RingKind, at: Spot, size: F64, brightness: F64? = none }
 pub data Ghost { threads: List<Thread>, ring: Ring }
 
 // A `path_length` sets the units that an animation measures the thread in.
@@ -32,11 +32,11 @@ pub fn Thread.drawing(self, path_length: Int? = none) -> Html {
   "<path d=\"{@curve}\" stroke-width=\"{@width}\" pathLength=\"{path_length}\"/>"
 }
 
-// The address of each Mark's drawing.
-pub data Addresses { blossom: Url = "#blossom", touch: Url = "#touch" }
+// The address of the shape that each kind of ring refers to.
+pub data RingAddresses { blossom: Url = "#blossom", touch: Url = "#touch" }
 
-pub fn Ring.drawing(self, addresses: Addresses) -> Html {
-  address = match @mark {
+pub fn Ring.drawing(self, addresses: RingAddresses) -> Html {
+  address = match @kind {
     :blossom => addresses.blossom
     :touch => addresses.touch
   }
@@ -49,7 +49,7 @@ pub fn Ring.drawing(self, addresses: Addresses) -> Html {
 // Returns a drawing for each of the river's hops. That of the hop that lands is empty.
 pub fn draw(river: River, camera: Camera) -> List<Html> {
   var drawings = List<Html>.filled(river.hops.size, "")
-  addresses = Addresses {}
+  addresses = RingAddresses {}
   for_each(river, camera, (at, ghost) => {
     for thread in ghost.threads { drawings[at].add(thread.drawing()) }
     drawings[at].add(ghost.ring.drawing(addresses))
@@ -73,7 +73,7 @@ pub fn for_each(river: River, camera: Camera, visit: fn(Size, Ghost)) {
     ring = if sinks[at] {
       blossom(flight.end, crowds.near(flight.end), edit rng)
     } else {
-      Ring { mark: :touch, at: flight.end, size: 0.3 + limbs[at].start_width / 9 }
+      Ring { kind: :touch, at: flight.end, size: 0.3 + limbs[at].start_width / 9 }
     }
 
     visit(at, Ghost { threads: bundle, ring })
@@ -148,5 +148,5 @@ fn patch(spot: Spot) -> (Int, Int) {
 fn blossom(at: Spot, crowd: Int, edit rng: random.Rng) -> Ring {
   size = (0.6 + 0.9 * rng.float().powi(2)) * 2.3 / F64(crowd).pow(0.24)
   brightness = min(0.75, 2.4 / F64(crowd).pow(0.6)).round_to(3)
-  Ring { mark: :blossom, at, size, brightness }
+  Ring { kind: :blossom, at, size, brightness }
 }

@@ -4,7 +4,7 @@ import random
 import ./camera { Camera }
 import ./cards
 import ./crossing { Parts }
-import ./ghosts { Addresses, Mark, Ring, Thread }
+import ./ghosts { RingAddresses, RingKind, Ring, Thread }
 import ./projector { Leg, Projector }
 import ./river { River }
 import ./scenery
@@ -13,13 +13,13 @@ import ./stage
 import ./stock { Frame }
 
 // How long a ring takes to open, and a scattering of dust stays, in tenths of a second.
-const opening_time = 5
+const ring_opening_time = 5
 const wear_time = 2
 
 // There are enough scatterings that the eye doesn't notice them come round again.
 const wear_count = 17
 
-pub fn svg(river: River, subtitle: Text?, seed: Int, projector: Projector) -> Text
+pub fn svg(river: River, title: Text?, seed: Int, projector: Projector) -> Text
     uses markup.any_html {
   camera = Camera(river)
   schedule = Schedule(river)
@@ -32,19 +32,19 @@ pub fn svg(river: River, subtitle: Text?, seed: Int, projector: Projector) -> Te
   frame = Frame {
     picture: """
       {stage.scene("<use href=\"#growth\"/>", stage.faded, figure(camera, schedule, projector))}
-      {title_cards(river, subtitle, seed, schedule, projector)}
+      {title_cards(river, title, seed, schedule, projector)}
       {projector.flickering(wear_time, schedule.end, wear)}
       """,
     highlight: bright_line(river, camera, schedule, projector),
   }
 
-  stock.screen(stage.title, shared, frame, edit rng)
+  stock.screen(shared, frame, edit rng)
 }
 
 // The ghosts that take off together and come down together.
 data Flock { threads: List<Thread> = [], rings: List<Ring> = [] }
 
-// Defines the ghosts. A flock's rings all refer to marks of its own, and so they open as one.
+// Defines the ghosts. A flock's rings all refer to shapes of its own, and so they open as one.
 fn growth(river: River, camera: Camera, schedule: Schedule, projector: Projector) -> Html {
   var flocks = Map<Span, Flock>()
   ghosts.for_each(river, camera, (at, ghost) => {
@@ -53,23 +53,23 @@ fn growth(river: River, camera: Camera, schedule: Schedule, projector: Projector
     flock.rings.push(ghost.ring)
   })
 
-  var marks: Html = "", drawings: Html = "", number = 0
+  var shapes: Html = "", drawings: Html = "", number = 0
   for flight, flock in flocks {
     number += 1
-    opening = Span { start: flight.end, end: flight.end + opening_time }
-    for mark in Mark.all {
-      moving = projector.moved(opening, :opening, "<use href=\"#{mark}\"/>")
-      marks.add("<g id=\"{mark}-{number}\">{moving}</g>\n")
+    opening = Span { start: flight.end, end: flight.end + ring_opening_time }
+    for kind in RingKind.all {
+      moving = projector.moved(opening, :opening, "<use href=\"#{kind}\"/>")
+      shapes.add("<g id=\"{kind}-{number}\">{moving}</g>\n")
     }
 
-    own_marks = Addresses { blossom: "#blossom-{number}", touch: "#touch-{number}" }
+    own_shapes = RingAddresses { blossom: "#blossom-{number}", touch: "#touch-{number}" }
     var rings: Html = ""
-    for ring in flock.rings { rings.add(ring.drawing(own_marks)) }
+    for ring in flock.rings { rings.add(ring.drawing(own_shapes)) }
     drawings.add(projector.traced(flight, flock.threads))
     drawings.add(projector.from(flight.end, rings))
   }
 
-  "{marks}<g id=\"growth\">{drawings}</g>"
+  "{shapes}<g id=\"growth\">{drawings}</g>"
 }
 
 fn figure(camera: Camera, schedule: Schedule, projector: Projector) -> Html {
@@ -97,7 +97,7 @@ fn figure(camera: Camera, schedule: Schedule, projector: Projector) -> Html {
 // A card covers the whole scene.
 fn title_cards(
   river: River,
-  subtitle: Text?,
+  title: Text?,
   seed: Int,
   schedule: Schedule,
   projector: Projector,
@@ -105,7 +105,7 @@ fn title_cards(
   var drawings: Html = ""
   for shot in schedule.shots {
     card = match shot.subject {
-      :title => cards.opening(subtitle, seed)
+      :title => cards.first(title, seed)
       :every_way => cards.branching()
       :one_way => cards.before_crossing(river.ways_that_sank())
       :one_stone | :beat(_) | :stillness | :bright(_) => continue
@@ -130,7 +130,7 @@ fn bright_line(river: River, camera: Camera, schedule: Schedule, projector: Proj
   for step, splash in whole.splashes {
     // Nothing moves after the end.
     touch = legs[step].span.end
-    opening = Span { start: touch, end: min(touch + opening_time, schedule.end) }
+    opening = Span { start: touch, end: min(touch + ring_opening_time, schedule.end) }
     moving = projector.moved_about(legs[step].curve.end, opening, :opening, splash)
     splashes.push(projector.from(touch, moving))
   }

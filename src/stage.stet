@@ -7,15 +7,13 @@ import ./ghosts
 import ./river { River }
 import ./scenery
 
-pub const title = "Every Way the Stone Went"
-
 // The drawings that scenes and cards refer to. Give it a seed's first random numbers, so that every
 // picture from that seed has the same scenery.
 pub fn shared(river: River, camera: Camera, edit rng: random.Rng) -> Html {
   // Only the water is behind the tree, so nothing of the tree can show on land or in the sky.
   horizon = scenery.horizon(camera.thrower, edit rng)
   """
-    {ghosts.marks}{scenery.paints}{scenery.figure_parts}{cards.border()}
+    {ghosts.ring_shapes}{scenery.paints}{scenery.figure_parts}{cards.border()}
     <g id="backdrop">{scenery.water(edit rng)}</g>
     <g id="foreground">
     {horizon}

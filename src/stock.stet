@@ -5,6 +5,8 @@ import xxh
 import ./camera { frame_height, frame_width }
 import ./spot { Spot, rounded }
 
+const program_name = "Every Way the Stone Went"
+
 const page_width = 1500
 const frames_per_length = 3
 const small_width = 468
@@ -25,7 +27,7 @@ pub data Frame {
 }
 
 // The whole SVG. `shared` has the drawings that the frames refer to.
-pub fn print(title: Str, shared: Html, small: [Frame], large: Frame, edit rng: random.Rng) -> Text {
+pub fn print(shared: Html, small: [Frame], large: Frame, edit rng: random.Rng) -> Text {
   var lengths: Html = "", top = length_gap
   for frames in small.chunks(frames_per_length) {
     lengths.add(length(frames, small_width, edit top, edit rng))
@@ -38,12 +40,12 @@ pub fn print(title: Str, shared: Html, small: [Frame], large: Frame, edit rng: r
     body: "<rect width=\"{page_width}\" height=\"{top}\" fill=\"#8f9394\"/>\n{lengths}",
   }
 
-  page.svg(title, shared, edit rng)
+  page.svg(shared, edit rng)
 }
 
 // The whole SVG of a single frame, with no film around it. It has no size, and so it fits any
 // window.
-pub fn screen(title: Str, shared: Html, frame: Frame, edit rng: random.Rng) -> Text {
+pub fn screen(shared: Html, frame: Frame, edit rng: random.Rng) -> Text {
   page = Page {
     sizing: "viewBox=\"0 0 {frame_width} {frame_height}\" style=\"background:#08090a\"",
     // The grain is a small tile, since filtering the whole frame again for each picture is slow.
@@ -60,7 +62,7 @@ pub fn screen(title: Str, shared: Html, frame: Frame, edit rng: random.Rng) -> T
       """,
   }
 
-  page.svg(title, shared, edit rng)
+  page.svg(shared, edit rng)
 }
 
 // All that differs between the SVG of a strip and that of a single frame. `sizing` has attributes
@@ -68,13 +70,13 @@ pub fn screen(title: Str, shared: Html, frame: Frame, edit rng: random.Rng) -> T
 // from the rules.
 data Page { sizing: Text, definitions: Html, body: Html }
 
-fn Page.svg(self, title: Str, shared: Html, edit rng: random.Rng) -> Text {
+fn Page.svg(self, shared: Html, edit rng: random.Rng) -> Text {
   start_tag = """
     <svg xmlns="http://www.w3.org/2000/svg" {@sizing} font-family="Baskerville, Georgia, 'Liberation Serif', serif" text-anchor="middle">
 
     """
   rest: Html = """
-    <title>{title}</title>
+    <title>{program_name}</title>
     <defs>
     {optics(edit rng)}
     {@definitions}
@@ -99,8 +101,8 @@ fn stamped(take picture: Text) -> Text {
   var text = picture
 
   // Each of these has a quotation mark, which Html would have escaped in a title.
-  for opening in [" id=\"", " href=\"#", "=\"url(#"] {
-    text = text.replace(opening, opening + stamp)
+  for before_id in [" id=\"", " href=\"#", "=\"url(#"] {
+    text = text.replace(before_id, before_id + stamp)
   }
 
   text
@@ -163,10 +165,10 @@ fn length(frames: [Frame], width: Int, edit top: Int, edit rng: random.Rng) -> H
 
 // The scratches and dust that make each frame's own print a little different.
 pub fn wear(edit rng: random.Rng) -> Html {
-  var marks: Html = ""
+  var flaws: Html = ""
   for _ in 0..rng.between(1, 3) {
     top = Spot { x: frame_width * rng.float(), y: frame_height * (rng.float() - 0.6) }
-    marks.add("""
+    flaws.add("""
       <path d="M{top}l{rng.between(-5, 5)} {rng.between(600, 1400)}" stroke-opacity=".09"/>
       """)
   }
@@ -174,10 +176,10 @@ pub fn wear(edit rng: random.Rng) -> Html {
   for _ in 0..14 {
     speck = Spot { x: frame_width * rng.float(), y: frame_height * rng.float() }
     bend = Spot { x: 3 * rng.normal(), y: 3 * rng.normal() }
-    marks.add("""
+    flaws.add("""
       <path d="M{speck}q{bend} {bend.moved(2 * rng.normal(), 2 * rng.normal())}" stroke-opacity=".22"/>
       """)
   }
 
-  "<g fill=\"none\" stroke=\"#fff\" stroke-width=\"1.5\" stroke-linecap=\"round\">{marks}</g>"
+  "<g fill=\"none\" stroke=\"#fff\" stroke-width=\"1.5\" stroke-linecap=\"round\">{flaws}</g>"
 }

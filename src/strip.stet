@@ -14,13 +14,13 @@ import ./scenery { Pose }
 import ./stage { Light, faded, spreading }
 import ./stock { Frame }
 
-pub fn svg(river: River, subtitle: Text?, seed: Int) -> Text uses nothing {
+pub fn svg(river: River, title: Text?, seed: Int) -> Text uses nothing {
   camera = Camera(river)
   cuts = reel.cuts(river)
   var rng = random.new(seed)
   shared: Html = "{stage.shared(river, camera, edit rng)}\n{growth(river, camera, cuts)}"
 
-  var small: List<Frame> = [Frame { picture: cards.opening(subtitle, seed) }]
+  var small: List<Frame> = [Frame { picture: cards.first(title, seed) }]
   for frame, cut in cuts {
     if frame == cuts.size / 2 { small.push(Frame { picture: cards.branching() }) }
     small.push(Frame {
@@ -37,7 +37,7 @@ pub fn svg(river: River, subtitle: Text?, seed: Int) -> Text uses nothing {
     caption: "across in {river.hops[river.winner].number.with_noun("hop", "hops")}",
   }
 
-  stock.print(stage.title, shared, small, large, edit rng)
+  stock.print(shared, small, large, edit rng)
 }
 
 // For each small frame after the first, the hops that are new in it.
