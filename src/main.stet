@@ -7,6 +7,7 @@ import ./cues
 import ./grammar
 import ./playing_film
 import ./river { River }
+import ./saving
 import ./schedule { Time }
 import ./seeded
 import ./starters { Starter }
@@ -38,34 +39,6 @@ Options is cli.Cli {
   out as "-o --out"
 }
 
-// The ways that a run can fail. Each one holds the message for the user.
-type Failure = bad_rules(Text) | bad_input(Text) | write_failed(Text)
-
-fn read_rules(file: cli.FileOrDash) -> Text {
-  bytes = io.reader_or_stdin(file.path()).read_all() catch e { fail Failure.bad_input("{e}") }
-  grammar.decode(bytes) catch mistake { fail Failure.bad_rules(mistake.describe()) }
-}
-
-fn chosen_rules(options: Options) -> Text {
-  if options.rules is some(file) { return read_rules(file) }
-  if options.tree is some(starter) { starters.rules(starter) } else { seeded.rules(options.seed) }
-}
-
-// This much of a file usually shows that it isn't rules, and then the rest needn't be read.
-const glance_bytes = 4096
-
-// What the file at `path` holds, if that reads as rules. A device or a pipe is never read.
-fn rules_at(path: Path) -> List<u8>? {
-  if io.stat(path)?.kind is not some(:file) { return none }
-  file = io.open(path)
-  if file.read_exact(0, glance_bytes) is some(start) and not grammar.may_begin_rules(start) {
-    return none
-  }
-
-  held = file.read_all()
-  if grammar.reads_as_rules(held) { held } else { none }
-}
-
 // Nothing is saved or printed until the chosen rules have been read without a mistake.
 claim before io.save_or_print(_, _) {
   any chosen_rules(_) returned source { grammar.parse(source) returned _ }
@@ -79,7 +52,7 @@ claim before River.new(rules, _, _) { grammar.Grammar.check_title(rules) returne
 
 // Nothing is saved to a path unless the latest look found no rules there.
 claim before io.save_or_print(out, _) {
-  if out is some(path) { last rules_at(path) returned none }
+  if out is some(path) { last saving.rules_at(path) returned none }
 }
 
 claim never uses files except [files.read, io.save_or_print]
@@ -88,13 +61,27 @@ claim never uses files except [files.read, io.save_or_print]
 claim never uses Clock except [io.save_or_print]
 claim never uses Random except [io.save_or_print]
 
-fn filmed(written: grammar.Grammar, options: Options) -> Text {
-  rules = calm.raise_shares(written, options.calm) catch mistake {
-    fail Failure.bad_rules(mistake.describe())
-  }
+// Any other io.Error is about the output, which has a different exit code.
+type UnreadableRules { cause: io.Error }
 
-  // Any other mistake is reported first.
-  rules.check_title() catch mistake { fail Failure.bad_rules(mistake.describe()) }
+fn read_rules(file: cli.FileOrDash) -> Text {
+  bytes = io.reader_or_stdin(file.path()).read_all() catch cause { fail UnreadableRules { cause } }
+  grammar.decode(bytes)
+}
+
+fn chosen_rules(options: Options) -> Text {
+  if options.rules is some(file) { return read_rules(file) }
+  if options.tree is some(starter) { starters.rules(starter) } else { seeded.rules(options.seed) }
+}
+
+// Makes the output that was asked for. Mistakes are reported in the order that they're looked for
+// here, and rules that can be read can be printed, even if they can't be filmed.
+fn chosen_output(take source: Text, options: Options) -> Text {
+  written = grammar.parse(source)
+  if options.print_rules { return source }
+
+  rules = calm.raise_shares(written, options.calm)
+  rules.check_title()
 
   title = rules.title?.text
   river = River(rules, options.seed, options.hops)
@@ -111,21 +98,8 @@ fn filmed(written: grammar.Grammar, options: Options) -> Text {
 }
 
 fn run(options: Options) {
-  source = chosen_rules(options)
-  rules = grammar.parse(source) catch mistake { fail Failure.bad_rules(mistake.describe()) }
-  output = if options.print_rules { source } else { filmed(rules, options) }
-
-  // This look comes last, since rules may have been saved there while a large film was made.
-  out = options.out?.path()
-  if out is some(path) {
-    held = rules_at(path) catch e { fail Failure.write_failed("{e}") }
-    if held is some(bytes) {
-      if bytes == output.bytes { return }
-      fail Failure.bad_input("--out would overwrite the rules")
-    }
-  }
-
-  io.save_or_print(out, add => add(output)) catch e { fail Failure.write_failed("{e}") }
+  output = chosen_output(chosen_rules(options), options)
+  saving.save_or_print(output, options.out?.path())
 }
 
 fn report(exit_code: u8, message: Str) -> u8 {
@@ -136,9 +110,10 @@ fn main() -> u8 {
   options = cli.read<Options>("stone") catch e { return cli.report(e) }
   run(options) catch failure {
     return match failure {
-      :bad_rules(message) => report(1, message)
-      :bad_input(message) => report(2, message)
-      :write_failed(message) => report(3, message)
+      grammar.Mistake(mistake) => report(1, mistake.describe())
+      UnreadableRules(unreadable) => report(2, "{unreadable.cause}")
+      saving.WouldOverwriteRules(_) => report(2, "--out would overwrite the rules")
+      io.Error(unwritten) => report(3, "{unwritten}")
     }
   }
 
