@@ -50,10 +50,7 @@ type Slope = upright | italic
 fn line(text: Str, baseline: Int, size: F64, slope: Slope) -> Html {
   var breadth = 0.0
   for character in unicode.graphemes(text) { breadth += room_for(character) }
-  fitting = min(size, line_room / breadth)
-
-  // A tenth is a lot of a tiny size.
-  font_size = if fitting < 2 { fitting } else { rounded(fitting) }
+  font_size = rounded(min(size, line_room / breadth))
   style = if slope is :italic { "italic" } else { "normal" }
   """
     <text x="{frame_width / 2}" y="{baseline}" font-size="{font_size}" font-style="{style}">{text}</text>

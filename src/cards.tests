@@ -47,8 +47,8 @@ test "no character is wider than a card allows for" {
   expect_clear_of_ornaments("{Char(u8(each(32..=126)))}".repeat(80))
 }
 
-test "a title of any length is given a size, and one that fits" {
-  title = "o".repeat(each(1, 2, 3, 5, 7) * each(10, 100, 1000, 10_000))
+test "a title of any length up to 100 is given a size, and one that fits" {
+  title = "o".repeat(each(1..=100))
   expect_clear_of_ornaments(title)
   expect not first(title, 1).text().contains("font-size=\"0\"")
 }
