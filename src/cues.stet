@@ -11,8 +11,10 @@ pub fn sheet(river: River, rules: Grammar) -> Text uses nothing {
     name = match shot.subject {
       :title => "title"
       :one_stone => "one stone"
-      :beat(number) =>
-        "beat {number}: {beats[number].flying} flying, {beats[number].sinking} sinking"
+      :beat(number) => {
+        tally = beats[number - 1]
+        "beat {number}: {tally.flying} flying, {tally.sinking} sinking"
+      }
       :every_way => "card: every way"
       :stillness => "stillness"
       :one_way => "card: one way"
@@ -29,15 +31,16 @@ fn line(tenths: Int, name: Str) -> Text { "{Time { tenths }} {name}\n" }
 
 data Tally { flying: Int = 0, sinking: Int = 0 }
 
-// Item n counts the hops of beat n.
+// Counts the hops of each beat. Beat 1 is item 0.
 fn tallies(river: River) -> List<Tally> {
   var beats = List<Tally>()
   for at, sinks in river.sinkings() {
     if at == river.winner { continue }
     number = river.hops[at].number
-    beats.grow_to(number + 1, Tally {})
-    beats[number].flying += 1
-    if sinks { beats[number].sinking += 1 }
+    beats.grow_to(number, Tally {})
+    edit tally = beats[number - 1]
+    tally.flying += 1
+    if sinks { tally.sinking += 1 }
   }
 
   beats

@@ -47,8 +47,17 @@ pub data Schedule {
   flights: List<Span>,  // When each hop is first drawn: in its beat, or as the bright line lands.
 }
 
-// It's 2 seconds times the hop's share of the throw's energy, rounded up to a tenth.
-fn flight_time(energy: Energy) -> Int { (20 * energy).ceil_div(throw_energy) }
+// The shots whose lengths don't depend on the tree, in tenths of a second.
+const title_time = 40
+const windup_time = 20
+const stillness_time = 20
+const card_time = 30  // This is for each card after the first.
+
+// The throw is in the air for 2 seconds.
+const throw_time = 20
+
+// It's the throw's time multiplied by the hop's share of the throw's energy, rounded up to a tenth.
+fn flight_time(energy: Energy) -> Int { (throw_time * energy).ceil_div(throw_energy) }
 
 // The first shot begins the film, each of the others begins as the one before ends, and so does
 // `end`.
@@ -95,8 +104,8 @@ pub fn Schedule.new(river: River) -> Schedule uses nothing {
   }
 
   var schedule = Schedule { shots: [], end: 0, flights: [] }
-  schedule.add(:title, 40)
-  schedule.add(:one_stone, 20)
+  schedule.add(:title, title_time)
+  schedule.add(:one_stone, windup_time)
 
   lengths = beat_lengths(river)
   fork = first_fork(river)
@@ -113,11 +122,11 @@ pub fn Schedule.new(river: River) -> Schedule uses nothing {
 
     schedule.add(:beat(index + 1), length)
     beats.push(schedule.latest().span)
-    if fork == index + 1 { schedule.add(:every_way, 30) }
+    if fork == index + 1 { schedule.add(:every_way, card_time) }
   }
 
-  schedule.add(:stillness, 20)
-  schedule.add(:one_way, 30)
+  schedule.add(:stillness, stillness_time)
+  schedule.add(:one_way, card_time)
   crossing = river.crossing()
   for step, at in crossing {
     invariant is_unbroken(schedule.shots, schedule.end)
@@ -157,7 +166,8 @@ fn Schedule.add(edit self, subject: Subject, length: Int) {
   @end += length
 }
 
-// How long each beat lasts, from the first. Every ghost follows a ghost, so none of these is empty.
+// How long each beat lasts. Beat 1 is item 0. Every ghost follows a ghost, so none of these is
+// empty.
 fn beat_lengths(river: River) -> List<Int> {
   claim every length in result { length >= 0 }
   claim every at, hop in river.hops {
