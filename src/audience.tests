@@ -67,15 +67,25 @@ test "in every frame, the figure stands where the throw begins" (any: AnyFilm) {
   }
 }
 
-// Where NOTES.md says that the river's points belong in a frame.
+// The layout of a frame. These numbers are written out again on purpose, and not imported from
+// camera.stet, so that a slip there can't change what's expected here.
+const frame_width = 1400.0
+const near_shore = 215.0
+const far_shore = 945.0
+const side_margin = 80.0
+const slant = 1.25
+
+// Where the river's points belong in a frame. The river reaches from shore to shore, and the tree
+// is centered between the margins.
 data Chart { start: Spot, x_scale: F64, y_scale: F64 }
 
 fn Chart.new(river: River) -> Chart {
   places = river.hops.map(hop => F64(hop.end.x))
   (left, right) = (places.min() else 0, places.max() else 0)
-  y_scale = 730 / F64(river.width)
-  x_scale = min(1.25 * y_scale, 1240 / (right - left))
-  Chart { start: Spot { x: 700 - x_scale * (left + right) / 2, y: 215 }, x_scale, y_scale }
+  y_scale = (far_shore - near_shore) / F64(river.width)
+  x_scale = min(slant * y_scale, (frame_width - 2 * side_margin) / (right - left))
+  start = Spot { x: (frame_width - x_scale * (left + right)) / 2, y: near_shore }
+  Chart { start, x_scale, y_scale }
 }
 
 fn Chart.spot(self, point: Point) -> Spot {
@@ -103,7 +113,8 @@ fn Chart.lead(self, touch: Spot, heading: F64, length: F64) -> F64 {
   for sixteenths in reverse 1..=4 {
     distance = length * F64(sixteenths) / 16
     spot = @ahead(touch, heading, distance)
-    if 40 <= spot.x <= 1360 and min(shallows, touch.y) <= spot.y <= 945 { return distance }
+    is_in_frame = side_margin / 2 <= spot.x <= frame_width - side_margin / 2
+    if is_in_frame and min(shallows, touch.y) <= spot.y <= far_shore { return distance }
   }
 
   0
@@ -299,7 +310,7 @@ fn expect_flights_over_water(scene: Scene) {
     // Only the throw starts on land, and a bundle's middle is a little uncertain.
     is_throw = curve[0].distance(bright[0]) < 3 and curve[3].distance(bright[3]) < 3
     for spot in along(curve) {
-      expect 0 < spot.x < 1400
+      expect 0 < spot.x < frame_width
       expect (is_throw and 212 < spot.y < 225)
         or color_at(ground, spot.moved(0, -rounding)) == water
     }
@@ -324,7 +335,7 @@ fn expect_nothing_on_land(scene: Scene) {
   ground = scene.ground()
   for mark in scene.part("growth") {
     for spot in if mark.shape == "path" { along(mark.points) } else { mark.points } {
-      if spot.y < 225 or spot.y > 945 {
+      if spot.y < 225 or spot.y > far_shore {
         expect color_at(cover, spot) != "none" or color_at(ground, spot) == water
       }
     }
