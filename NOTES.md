@@ -44,8 +44,8 @@ These are the ones that neither SPEC.md nor README.md gives.
   spot, and falls back on both sides.
 - Distances along the bank are drawn 1.25 times as long, or less if the tree wouldn't fit.
 - A hop that would swing over a bank or out of the frame is drawn flatter. Its touches don't move.
-- Ghosts that overlap add up, so a dense crown is a pale sheet. The bright line's soft dark edge dims
-  those right beside it, so that the line can be followed across any crowd.
+- Ghosts that overlap add up, so a dense crown is a pale sheet. The bright line's soft dark edge
+  dims those right beside it, so that the line can be followed across any crowd.
 
 ### The strip
 - It always has six small frames and three cards. A tree of under five hops' depth is whole before
