@@ -100,8 +100,9 @@ fn stamped(take picture: Text) -> Text {
   stamp = "s{xxh.xxh64(picture).hex(16)}_"
   var text = picture
 
-  // Each of these has a quotation mark, which Html would have escaped in a title.
-  for before_id in [" id=\"", " href=\"#", "=\"url(#"] {
+  // Each of these has a quotation mark, which Html would have escaped in a title. Every ring has
+  // an href, so those come last, and the other passes have less text to copy.
+  for before_id in [" id=\"", "=\"url(#", " href=\"#"] {
     text = text.replace(before_id, before_id + stamp)
   }
 
